@@ -38,6 +38,15 @@ pub fn Phrase.sound_at(self, step: Int) -> Sound {
 
 pub fn Phrase.stroke_count(self) -> Size { @sounds.count(sound => sound != :rest) }
 
+pub fn Phrase.stroke_steps(self) -> List<Step> {
+  var steps = List<Step>()
+  for step in @start..@end() {
+    if @sound_at(step) != :rest { steps.push(step) }
+  }
+
+  steps
+}
+
 // Whether the pattern has just these sounds and rests on these steps. Accents make no difference.
 pub fn Phrase.is_played_in(self, pattern: Pattern) -> Bool {
   claim result == every step in @start..@end() { pattern.sound_at(step) == @sound_at(step) }

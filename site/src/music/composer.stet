@@ -1,0 +1,139 @@
+// The tenant's taste. This only proposes replies, and duet.stet holds them to the rules, so the
+// weights here can be tuned by ear without putting a rule at risk.
+import random
+import ./figures { Figure, OpenSpace, find_figures, find_open_spaces }
+import ./mood { Mood, max_syncopation }
+import ./pattern { Pattern, Sound, step_count, steps_per_bar, steps_per_beat }
+import ./phrase { Phrase }
+import ./reply { Reply, count_knocks }
+
+// These add to a reply's appeal.
+const per_knock = 10
+const whole_figure = 28
+const recurring_figure = 12
+const in_open_space = 10
+const greatest_whim = 36
+
+// These take from it.
+const lone_knock = 45
+const per_doubled_stroke = 45
+const per_earlier_use = 14
+const per_reply_in_bar = 10
+const per_touching_reply = 30
+
+type Idea { reply: Reply, appeal: Int }
+
+// Proposes replies to go beside the pinned ones, taking the most appealing that still fits until
+// the tenant runs out of knocks or room.
+pub fn propose(pattern: Pattern, mood: Mood, pinned: [Reply]) -> List<Reply> {
+  var ideas = ideas_for(pattern, mood)
+  var chosen: List<Reply> = copy pinned
+  loop {
+    knocks_left = mood.talkativeness - count_knocks(chosen)
+    ideas.retain(idea => fits(idea.reply, chosen, knocks_left))
+    best = ideas.max_by(idea => idea.appeal - crowding(idea.reply, chosen)) else break
+    chosen.push(best.reply)
+  }
+
+  chosen[pinned.size..]
+}
+
+fn fits(reply: Reply, chosen: [Reply], knocks_left: Int) -> Bool {
+  reply.knock_count() <= knocks_left
+    and chosen.all(other => other.answer.is_apart_from(reply.answer))
+}
+
+// Tries each figure, whole and shortened, on every step.
+fn ideas_for(pattern: Pattern, mood: Mood) -> List<Idea> {
+  spaces = find_open_spaces(pattern)
+  var ideas = List<Idea>()
+  for figure in find_figures(pattern) {
+    for sounds in borrowings(figure.sounds) {
+      for start in 0..step_count {
+        answer = Phrase.at(start, sounds) else continue
+        doubled = doubled_strokes(answer, pattern)
+        if not answer.avoids_accents_of(pattern) or 2 * doubled > answer.stroke_count() { continue }
+
+        reply = Reply.between(last_heard(figure, start), answer) else panic("it was borrowed")
+        appeal = substance(reply, figure)
+          + roominess(answer, spaces)
+          + feel(answer, mood)
+          + whim(answer, mood)
+          - per_doubled_stroke * doubled
+        ideas.push(Idea { reply, appeal })
+      }
+    }
+  }
+
+  ideas
+}
+
+// A figure, and each of its beginnings and ends.
+fn borrowings(sounds: [Sound]) -> List<List<Sound>> {
+  var parts: List<List<Sound>> = [sounds]
+  for cut in 1..sounds.size {
+    parts.push(sounds[..cut])
+    parts.push(sounds[cut..])
+  }
+
+  parts
+}
+
+// The place where the figure was most recently finished, as the two bars go round.
+fn last_heard(figure: Figure, step: Int) -> Phrase {
+  figure.places.min_by(place => (step - place.end()).floor_mod(step_count))
+    else panic("a figure is played somewhere")
+}
+
+fn doubled_strokes(answer: Phrase, pattern: Pattern) -> Int {
+  answer.stroke_steps().count(step => not pattern.is_rest(step))
+}
+
+// How much a reply says, and how easy it is to recognize.
+fn substance(reply: Reply, figure: Figure) -> Int {
+  var appeal = per_knock * reply.knock_count()
+  if reply.knock_count() == 1 { appeal -= lone_knock }
+  if reply.treatment() != :shortened { appeal += whole_figure }
+  if figure.places.size > 1 { appeal += recurring_figure }
+  appeal
+}
+
+fn roominess(answer: Phrase, spaces: [OpenSpace]) -> Int {
+  is_inside = spaces.any(space => space.start <= answer.start and answer.end() <= space.end)
+  if is_inside { in_open_space } else { 0 }
+}
+
+// How well an answer suits the syncopation dial. The tenant accents its first knock, so that one
+// counts as much again as the average of them all.
+fn feel(answer: Phrase, mood: Mood) -> Int {
+  steps = answer.stroke_steps()
+  leaning = mood.syncopation - max_syncopation / 2
+  leaning * (offbeatness(answer.start) + steps.sum(step => offbeatness(step)) / steps.size)
+}
+
+fn offbeatness(step: Int) -> Int {
+  match step % steps_per_beat {
+    0 => -10
+    2 => 0
+    else => 8
+  }
+}
+
+// A nudge that depends only on the answer and the mood's whim. An edit elsewhere in the pattern
+// leaves it the same, so the tenant adapts and doesn't start over.
+fn whim(answer: Phrase, mood: Mood) -> Int {
+  var fingerprint: Int = mood.whim * step_count + answer.start
+  for sound in answer.sounds { fingerprint = fingerprint *% Sound.all.size +% Int(sound) }
+  var dice = random.new(fingerprint)
+  dice.below(greatest_whim)
+}
+
+// What a reply loses by repeating or jostling the ones that have been chosen.
+fn crowding(reply: Reply, chosen: [Reply]) -> Int {
+  answer = reply.answer
+  uses = chosen.count(other => other.source.sounds == reply.source.sounds)
+  in_bar = chosen.count(other => other.answer.start / steps_per_bar == answer.start / steps_per_bar)
+  touching =
+    chosen.count(other => other.answer.end() == answer.start or answer.end() == other.answer.start)
+  per_earlier_use * uses + per_reply_in_bar * in_bar + per_touching_reply * touching
+}

@@ -1,0 +1,35 @@
+// A reply is one of the tenant's answers, together with the player's figure that it came from.
+import ./pattern { Sound, steps_per_beat }
+import ./phrase { Phrase }
+
+pub data Reply { source: Phrase, answer: Phrase, is_pinned: Bool = false }
+  where is_borrowed(answer.sounds, source.sounds)
+
+pub table Treatment | meaning: Str {
+  quoted            | "the whole figure, on the same part of the beat"
+  shifted           | "the whole figure, moved to another part of the beat"
+  shortened         | "just the beginning or the end of the figure"
+}
+
+// Whether an answer is all of a figure, or its beginning, or its end.
+pub fn is_borrowed(answer: [Sound], figure: [Sound]) -> Bool {
+  answer.size <= figure.size
+    and (answer == figure[..answer.size] or answer == figure[figure.size - answer.size..])
+}
+
+// Gives none if the answer isn't borrowed from the source.
+pub fn Reply.between(source: Phrase, answer: Phrase, is_pinned: Bool = false) -> Reply? {
+  if not is_borrowed(answer.sounds, source.sounds) { return none }
+  Reply { source, answer, is_pinned }
+}
+
+pub fn Reply.treatment(self) -> Treatment {
+  claim (result != :shortened) == (@answer.sounds == @source.sounds)
+
+  if @answer.sounds.size < @source.sounds.size { return :shortened }
+  if (@answer.start - @source.start) % steps_per_beat == 0 { :quoted } else { :shifted }
+}
+
+pub fn Reply.knock_count(self) -> Size { @answer.stroke_count() }
+
+pub fn count_knocks(replies: [Reply]) -> Int { replies.sum(reply => reply.knock_count()) }
