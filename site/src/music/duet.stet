@@ -1,0 +1,119 @@
+// The player's pattern together with the tenant's replies. The page's rules are claims here, and no
+// other file can make or change a Duet.
+import ./composer
+import ./mood { Mood }
+import ./pattern { Pattern, Step, step_count }
+import ./phrase { Phrase }
+import ./reply { Reply, count_knocks }
+
+pub type Duet {
+  pub readonly pattern: Pattern,
+  pub readonly mood: Mood,
+  pub readonly replies: List<Reply>,
+}
+  // The tenant never knocks on an accented step.
+  claim every reply in @replies { reply.answer.avoids_accents_of(@pattern) }
+  // Each answer is borrowed from its source, which is in the pattern as it stands now.
+  claim every reply in @replies { reply.source.is_played_in(@pattern) }
+  // The knocks never exceed the talkativeness.
+  claim count_knocks(@replies) <= @mood.talkativeness
+  // The tenant says one thing at a time.
+  claim every later in 0..@replies.size {
+    every earlier in 0..later {
+      @replies[earlier].answer.is_apart_from(@replies[later].answer)
+    }
+  }
+
+// A change is refused if a pinned reply could stay put only by breaking another rule.
+pub type Conflict = accent_on_knock(pin: Reply) | figure_lost(pin: Reply) | too_few_knocks
+
+pub fn Duet.new(pattern: Pattern, mood: Mood) -> Duet {
+  claim result.pattern == pattern and result.mood == mood
+
+  var duet = Duet.unanswered(pattern, mood)
+  duet.fill_gaps()
+  duet
+}
+
+pub fn Duet.unanswered(pattern: Pattern, mood: Mood) -> Duet { Duet { pattern, mood, replies: [] } }
+
+pub fn Duet.pins(self) -> List<Reply> { @replies.filter(reply => reply.is_pinned) }
+
+// Adds the reply if it keeps every rule, and says whether it did.
+pub fn Duet.admit(edit self, reply: Reply) -> Bool {
+  claim @pattern == old @pattern and @mood == old @mood
+  claim @replies == if result { old @replies + [reply] } else { old @replies }
+
+  is_allowed = reply.answer.avoids_accents_of(@pattern)
+    and reply.source.is_played_in(@pattern)
+    and count_knocks(@replies) + reply.knock_count() <= @mood.talkativeness
+    and @replies.all(other => other.answer.is_apart_from(reply.answer))
+  if is_allowed { @replies.push(reply) }
+  is_allowed
+}
+
+// Whether the same knocks are pinned on the same steps, and credited to the same figure.
+pub spec fn Duet.keeps(self, pin: Reply) -> Bool {
+  any reply in @replies {
+    reply.is_pinned and reply.answer == pin.answer and reply.source.sounds == pin.source.sounds
+  }
+}
+
+// Answers a new pattern or mood. The pinned replies stay put, and the rest are composed again.
+pub fn Duet.adapted_to(self, pattern: Pattern, mood: Mood) -> Duet {
+  claim if succeeds { result.pattern == pattern and result.mood == mood }
+  claim if succeeds {
+    every reply in @replies {
+      if reply.is_pinned { result.keeps(reply) }
+    }
+  }
+
+  claim if fails {
+    any reply in @replies { reply.is_pinned }
+  }
+
+  var next = Duet.unanswered(pattern, mood)
+  for reply in @replies {
+    if not reply.is_pinned { continue }
+    if not reply.answer.avoids_accents_of(pattern) { fail Conflict.accent_on_knock(reply) }
+    source = find_again(reply.source, pattern) else fail Conflict.figure_lost(reply)
+    if not next.admit(Reply { ..reply, source }) { fail Conflict.too_few_knocks }
+  }
+
+  next.fill_gaps()
+  next
+}
+
+// Pins or unpins the reply that begins on this step. No knock changes.
+pub fn Duet.set_pinned(edit self, start: Step, is_pinned: Bool) {
+  claim @pattern == old @pattern and @mood == old @mood
+  claim @replies.size == old @replies.size
+  claim every i, before in old @replies {
+    @replies[i] == if before.answer.start == start { Reply { ..before, is_pinned } } else { before }
+  }
+
+  at = @replies.find_where(reply => reply.answer.start == start) else return
+  @replies[at].is_pinned = is_pinned
+}
+
+fn Duet.fill_gaps(edit self) {
+  claim @pattern == old @pattern and @mood == old @mood
+  claim every reply in old @replies { @replies.has(reply) }
+
+  for reply in composer.propose(@pattern, @mood, @replies) { _ = @admit(reply) }
+}
+
+// Looks for a figure where it was, and then anywhere else in the pattern.
+fn find_again(figure: Phrase, pattern: Pattern) -> Phrase? {
+  claim if result is some(found) {
+    found.sounds == figure.sounds and found.is_played_in(pattern)
+  }
+
+  if figure.is_played_in(pattern) { return figure }
+  for start in 0..step_count {
+    moved = Phrase.at(start, figure.sounds) else continue
+    if moved.is_played_in(pattern) { return moved }
+  }
+
+  none
+}

@@ -1,0 +1,81 @@
+import ./helpers { pattern_of, phrase_of, written }
+import ./pattern { Stroke }
+
+// The player has "b-s" twice, and the tenant's copy of the first is pinned on steps 8 to 10.
+fn with_pin() -> Duet {
+  var duet = Duet.unanswered(pattern_of("B-s- b-s-"), Mood {})
+  pin = Reply { source: phrase_of(0, "b-s"), answer: phrase_of(8, "b-s"), is_pinned: true }
+  expect duet.admit(pin)
+  duet
+}
+
+test "an accent can't be put on a pinned knock, but can go between two" {
+  expect with_pin().adapted_to(pattern_of("B-s- b-s- --S"), Mood {}) fails Conflict.accent_on_knock(
+    _
+  )
+  duet = with_pin().adapted_to(pattern_of("B-s- b-s- -Ss"), Mood {})
+  expect duet.pins() == with_pin().pins()
+}
+
+test "a pin follows its figure to another place, and holds on to the last one" {
+  duet = with_pin().adapted_to(pattern_of("B--- b-s-"), Mood {})
+  expect duet.pins().map(pin => "{written(pin.source)} {written(pin.answer)}") == ["b-s@4 b-s@8"]
+  expect duet.adapted_to(pattern_of("B--- bbs-"), Mood {}) fails Conflict.figure_lost(_)
+}
+
+test "the talkativeness can come down to the pinned knocks, and no further" {
+  duet = with_pin()
+  expect duet.adapted_to(duet.pattern, Mood { talkativeness: 2 }).replies == duet.pins()
+  expect duet.adapted_to(duet.pattern, Mood { talkativeness: 1 }) fails Conflict.too_few_knocks
+}
+
+type Move = write(Step, Stroke) | turn(Mood) | flip_pin(u8)
+
+fn after(duet: Duet, move: Move) -> Duet {
+  match move {
+    :write(step, stroke) => duet.adapted_to(duet.pattern.with_stroke(step, stroke), duet.mood)
+    :turn(mood) => duet.adapted_to(duet.pattern, mood)
+    :flip_pin(choice) => {
+      var flipped = duet
+      if duet.replies.get(choice % max(duet.replies.size, 1)) is some(reply) {
+        flipped.set_pinned(reply.answer.start, not reply.is_pinned)
+      }
+
+      flipped
+    }
+  }
+}
+
+// Works out from the notation whether a move has to be refused.
+fn must_refuse(duet: Duet, move: Move) -> Bool {
+  match move {
+    :write(step, stroke) => {
+      played = duet.pattern.with_stroke(step, stroke).notation().lower_ascii()
+      duet.pins().any(pin => {
+        not played.contains(written(pin.source).cut('@').0)
+          or (stroke.is_accented and pin.answer.stroke_steps().has(step))
+      })
+    }
+    :turn(mood) => duet.pins().sum(pin => pin.answer.stroke_steps().size) > mood.talkativeness
+    :flip_pin(_) => false
+  }
+}
+
+test "a change is refused only when it would break a pin" (
+  pattern: Pattern,
+  mood: Mood,
+  moves: List<Move>,
+) {
+  var duet = after(Duet(pattern, mood), :flip_pin(0))
+  for move in moves {
+    next: Duet? = after(duet, move) catch _ { none }
+    expect (next is none) == must_refuse(duet, move)
+    duet = next else duet
+  }
+}
+
+test "the rules never have to turn down what the composer proposes" (pattern: Pattern, mood: Mood) {
+  pinned = after(Duet(pattern, mood), :flip_pin(0))
+  pins = pinned.pins()
+  expect pinned.adapted_to(pattern, mood).replies == pins + composer.propose(pattern, mood, pins)
+}
