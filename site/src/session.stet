@@ -1,0 +1,27 @@
+// The duet that's being worked on, and the changes that the player can make to it.
+import ./music/duet { Duet }
+import ./music/figures { find_open_spaces }
+import ./music/grooves { Groove }
+import ./music/hits { knocks_of }
+import ./music/mood { Mood }
+import ./music/pattern { Sound, Step, Stroke, stroke_of }
+
+pub var current = Duet(Groove.anyone_home.pattern(), Mood {})
+
+pub live knocks = knocks_of(@current)
+pub live open_spaces = find_open_spaces(@current.pattern)
+
+// Writes the sound on a step, or rubs it out if it's already there.
+pub fn toggle_sound(step: Step, sound: Sound) {
+  stroke = @current.pattern.strokes[step]
+  write(step, if stroke.sound == sound { :rest } else { stroke_of(sound, stroke.is_accented) })
+}
+
+pub fn toggle_accent(step: Step) {
+  stroke = @current.pattern.strokes[step]
+  write(step, stroke_of(stroke.sound, not stroke.is_accented))
+}
+
+fn write(step: Step, stroke: Stroke) {
+  @current = @current.adapted_to(@current.pattern.with_stroke(step, stroke), @current.mood)
+}
