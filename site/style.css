@@ -11,7 +11,7 @@
   --cream: #f8ead2;
 }
 
-body { background: #1e1512; }
+html, body { background: #1e1512; }
 
 main {
   display: grid;
@@ -22,3 +22,11 @@ main {
   padding: 0.75rem clamp(0.6rem, 2.5vw, 2rem) 3rem;
   background: none;
 }
+
+/* Each figure has a color, which its answers share. */
+.color-0 { --figure: #ffc766; }
+.color-1 { --figure: #6fd6c8; }
+.color-2 { --figure: #ff94a4; }
+.color-3 { --figure: #a9b4ff; }
+.color-4 { --figure: #bfe07a; }
+.color-5 { --figure: #e5a6f2; }

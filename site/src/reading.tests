@@ -3,6 +3,7 @@ import test_tabs { BrowserTab, css }
 import ./music/pattern { place_of }
 
 pub const first_pattern = "B-ss----B--bS---B-ss--------S-s-"
+pub const first_answer = "----B-ss-----S-s------B--bs-----"
 
 pub fn player_part(tab: BrowserTab) -> Text {
   var notation = ""

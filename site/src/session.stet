@@ -3,12 +3,15 @@ import ./music/duet { Duet }
 import ./music/figures { find_open_spaces }
 import ./music/grooves { Groove }
 import ./music/hits { knocks_of }
+import ./music/labels { Labels }
 import ./music/mood { Mood }
 import ./music/pattern { Sound, Step, Stroke, stroke_of }
 
-pub var current = Duet(Groove.anyone_home.pattern(), Mood {})
+// With this whim, the first thing that a visitor hears is a clear call and response.
+pub var current = Duet(Groove.anyone_home.pattern(), Mood { whim: 8 })
 
 pub live knocks = knocks_of(@current)
+pub live labels = Labels.of(@current)
 pub live open_spaces = find_open_spaces(@current.pattern)
 
 // Writes the sound on a step, or rubs it out if it's already there.

@@ -30,6 +30,12 @@ pub fn Reply.treatment(self) -> Treatment {
   if (@answer.start - @source.start) % steps_per_beat == 0 { :quoted } else { :shifted }
 }
 
+// The step of the pattern where the borrowed strokes begin.
+pub fn Reply.borrowed_start(self) -> Int {
+  size = @answer.sounds.size
+  if @answer.sounds == @source.sounds[..size] { @source.start } else { @source.end() - size }
+}
+
 pub fn Reply.knock_count(self) -> Size { @answer.stroke_count() }
 
 pub fn count_knocks(replies: [Reply]) -> Int { replies.sum(reply => reply.knock_count()) }

@@ -14,3 +14,6 @@ expect treatment_of(17, "ss") == :shortened
 test "an answer can't add, swap or move a stroke" {
   expect treatment_of(17, each("b-sss", "s-ss", "bss", "b--s", "bs")) is none
 }
+
+expect Reply { source: phrase_of(9, "b-ss"), answer: phrase_of(20, "b-s") }.borrowed_start() == 9
+expect Reply { source: phrase_of(9, "b-ss"), answer: phrase_of(20, "ss") }.borrowed_start() == 11

@@ -32,6 +32,7 @@
 
 .bar :global(.cell) {
   display: grid;
+  grid-template-columns: 100%;
   place-items: center;
   min-width: 0;
   box-shadow: inset 1px 0 var(--rule);

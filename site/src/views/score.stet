@@ -1,4 +1,5 @@
 import ./bars { Bar }
+import ./brackets { Brackets }
 import ./player_part { PlayerPart }
 import ./tenant_part { TenantPart }
 
@@ -7,6 +8,7 @@ pub view Score() {
     for bar in Bar.all {
       <div class="bar {bar.name}" role="group" aria-label="Bar {bar.number}">
         <PlayerPart bar={bar}/>
+        <Brackets bar={bar}/>
         <TenantPart bar={bar}/>
       </div>
     }

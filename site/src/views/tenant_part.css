@@ -6,4 +6,4 @@
   background: repeating-linear-gradient(135deg, rgb(232 104 72 / 0.26) 0 2px, transparent 2px 7px);
 }
 
-.knock { color: var(--figure, var(--lamp)); }
+.knock { color: var(--figure); }

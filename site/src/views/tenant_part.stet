@@ -22,7 +22,7 @@ view KnockLane(bar: Bar, sound: Sound, title: Str) {
       >
         if knock_on(step, sound) is some(knock) {
           <span
-            class="note knock {sound.name}"
+            class="note knock {sound.name} color-{color_on(step)}"
             class.accented={knock.is_accented}
             role="img"
             aria-label="{title} knock on {place_of(step)}"
@@ -35,4 +35,10 @@ view KnockLane(bar: Bar, sound: Sound, title: Str) {
 
 fn knock_on(step: Step, sound: Sound) -> Hit? {
   session.knocks.first_where(knock => knock.step == step and knock.sound == sound)
+}
+
+fn color_on(step: Step) -> Int {
+  credit = session.labels.credits.first_where(it => it.reply.answer.covers(step))
+    else panic("every knock is part of a reply")
+  credit.label.color
 }

@@ -1,0 +1,46 @@
+.figures { grid-auto-flow: dense; min-height: 1.6rem; padding-top: 0.25rem; row-gap: 2px; }
+.answers { height: 1.9rem; }
+
+.bracket {
+  container-type: inline-size;
+  display: flex;
+  align-items: center;
+  justify-content: center;
+  gap: 0.3rem;
+  margin-inline: 1px;
+  border: 2px solid var(--figure);
+  color: var(--figure);
+  font: 0.95rem/1 var(--font-heading);
+  white-space: nowrap;
+}
+
+.figure { height: 1.35rem; border-top: 0; border-radius: 0 0 6px 6px; }
+.answer { border-bottom: 0; border-radius: 6px 6px 0 0; }
+
+/* A bracket that crosses the bar line is drawn in two open halves. */
+.runs-in { margin-left: 0; border-left: 0; border-start-start-radius: 0; border-end-start-radius: 0; }
+.runs-on { margin-right: 0; border-right: 0; border-start-end-radius: 0; border-end-end-radius: 0; }
+
+@container (width < 6rem) {
+  .answer i { display: none; }
+}
+
+.ribbons { display: block; width: 100%; height: 3.4rem; }
+
+.ribbon {
+  fill: var(--figure);
+  fill-opacity: 0.17;
+  stroke: var(--figure);
+  stroke-opacity: 0.55;
+  vector-effect: non-scaling-stroke;
+  transition: fill-opacity 200ms;
+  animation: appear 400ms;
+}
+
+@keyframes appear {
+  from { opacity: 0; }
+}
+
+@media (width < 820px) {
+  .ribbons { height: 2.2rem; }
+}

@@ -1,0 +1,78 @@
+// The middle of the score. A bracket lies under each of the player's figures and over each of the
+// tenant's answers, and a ribbon runs from the one to the other.
+import ../music/labels { Credit }
+import ../music/pattern { steps_per_bar }
+import ../music/phrase { Phrase }
+import ../music/reply { Reply }
+import ../session
+import ./bars { Bar }
+
+pub view Brackets(bar: Bar) {
+  <div class="brackets">
+    <FigureBrackets bar={bar}/>
+    <Ribbons bar={bar}/>
+    <div class="lane answers">
+      <span class="lane-title" aria-hidden="true">"Tenant"</span>
+      for credit in session.labels.credits key credit.reply.answer.start {
+        if is_in(bar, credit.reply.answer) { <AnswerBracket bar={bar} credit={credit}/> }
+      }
+    </div>
+  </div>
+}
+
+view FigureBrackets(bar: Bar) {
+  <div class="lane figures" aria-hidden="true">
+    <span class="lane-title">"Figures"</span>
+    for bracket in session.labels.brackets key "{bracket.place.start}-{bracket.place.end()}" {
+      place = bracket.place
+      if not is_in(bar, place) { continue }
+      <span
+        class="bracket figure color-{bracket.label.color}"
+        class.runs-in={place.start < bar.start}
+        class.runs-on={place.end() > bar.end()}
+        style.grid-column="{bar.line_at(place.start)} / {bar.line_at(place.end())}"
+      >
+        <b>"{bracket.label.letter}"</b>
+      </span>
+    }
+  </div>
+}
+
+view AnswerBracket(bar: Bar, credit: Credit) {
+  live answer = credit.reply.answer
+
+  <span
+    class="bracket answer color-{credit.label.color}"
+    class.runs-in={@answer.start < bar.start}
+    class.runs-on={@answer.end() > bar.end()}
+    style.grid-column="{bar.line_at(@answer.start)} / {bar.line_at(@answer.end())}"
+  >
+    <b>"{credit.label.letter}"</b>
+    <i>" {credit.reply.treatment().name}"</i>
+  </span>
+}
+
+// Each bar draws all the ribbons, a step to a unit, and its viewBox shows its own half of them.
+view Ribbons(bar: Bar) {
+  <svg
+    class="ribbons"
+    viewBox="{bar.start} 0 {steps_per_bar} 10"
+    preserveAspectRatio="none"
+    aria-hidden="true"
+  >
+    for credit in session.labels.credits key ribbon(credit.reply) {
+      <path class="ribbon color-{credit.label.color}" d={ribbon(credit.reply)}/>
+    }
+  </svg>
+}
+
+// The ribbon leaves from just the strokes that were borrowed, so it shows how a figure was
+// shortened.
+fn ribbon(reply: Reply) -> Text {
+  from = reply.borrowed_start()
+  to = reply.answer.start
+  width = reply.answer.sounds.size
+  "M {from} 0 C {from} 6 {to} 4 {to} 10 h {width} C {to + width} 4 {from + width} 6 {from + width} 0"
+}
+
+fn is_in(bar: Bar, phrase: Phrase) -> Bool { bar.meets(phrase.start, phrase.end()) }

@@ -1,0 +1,37 @@
+import test_tabs { BrowserTab, css, open_tab }
+import ../reading { first_answer, tenant_part }
+
+with test_tabs
+
+// The steps whose cells line up with each match, as in "4-7".
+fn spans(tab: BrowserTab, selector: Str) -> List<Text> {
+  middles = tab.bounding_boxes(css(".bass-lane .cell")).map(cell => cell.x + cell.width / 2.0)
+  tab.bounding_boxes(css(selector)).map(box => {
+    "{middles.count(x => x < box.x)}-{middles.count(x => x < box.x + box.width) - 1}"
+  })
+}
+
+test "brackets lie under the figures and over the answers" {
+  tab = open_tab("/")
+  expect tenant_part(tab) == first_answer
+  expect tab.texts(css(".figure")) == ["A", "B", "A", "C"]
+  expect spans(tab, ".figure") == ["0-3", "8-12", "16-19", "28-30"]
+  expect tab.texts(css(".answer")) == ["A quoted", "C shifted", "B shifted"]
+  expect spans(tab, ".answer") == ["4-7", "13-15", "22-26"]
+}
+
+test "a ribbon and the knocks have the color of the figure that they came from" {
+  tab = open_tab("/")
+  expect tab.attribute(css(".first .ribbon.color-1"), "d")
+    == "M 8 0 C 8 6 22 4 22 10 h 5 C 27 4 13 6 13 0"
+  expect tab.texts(css(".figure.color-2")) == ["C"]
+  expect tab.name_of(css(".knock.accented.color-2")) == "High knock on bar 1, beat 4e"
+}
+
+test "a figure that crosses the bar line has a half in each bar" {
+  tab = open_tab("/")
+  for step in [0, 8, 11] { tab.click(css("#cell-bass-{step}")) }
+  for step in [2, 3, 12, 15, 18, 19, 28, 30] { tab.click(css("#cell-slap-{step}")) }
+  expect spans(tab, ".figure.runs-on") == ["15-15"]
+  expect spans(tab, ".figure.runs-in") == ["16-16"]
+}
