@@ -1,8 +1,13 @@
+import ./sound/speaker { Speaker, WebAudio }
 import ./views/score { Score }
+import ./views/toolbar { Toolbar }
+
+with Speaker = WebAudio {}
 
 view Page() {
   <main class="dark">
     <h1>"Someone Inside the Box Drum"</h1>
+    <Toolbar/>
     <Score/>
   </main>
 }

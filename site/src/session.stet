@@ -6,9 +6,11 @@ import ./music/hits { knocks_of }
 import ./music/labels { Labels }
 import ./music/mood { Mood }
 import ./music/pattern { Sound, Step, Stroke, stroke_of }
+import ./music/tempo { Tempo }
 
 // With this whim, the first thing that a visitor hears is a clear call and response.
 pub var current = Duet(Groove.anyone_home.pattern(), Mood { whim: 8 })
+pub var tempo: Tempo = 88
 
 pub live knocks = knocks_of(@current)
 pub live labels = Labels.of(@current)
@@ -24,6 +26,8 @@ pub fn toggle_accent(step: Step) {
   stroke = @current.pattern.strokes[step]
   write(step, stroke_of(stroke.sound, not stroke.is_accented))
 }
+
+pub fn set_tempo(beats_a_minute: Tempo) { @tempo = beats_a_minute }
 
 fn write(step: Step, stroke: Stroke) {
   @current = @current.adapted_to(@current.pattern.with_stroke(step, stroke), @current.mood)

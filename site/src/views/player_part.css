@@ -21,11 +21,12 @@
 }
 
 .count.beat {
-  border: 0;
   color: var(--ink);
   font-size: 0.95rem;
   font-weight: 700;
 }
+
+.count.now { border-radius: 0 0 6px 6px; background: var(--ink); color: var(--cream); }
 
 .cell {
   height: 2.25rem;

@@ -2,6 +2,7 @@
 import widgets/list_keys
 import ../music/pattern { Sound, Step, count_of, place_of, step_count, steps_per_beat }
 import ../session
+import ../transport
 import ./bars { Bar }
 
 table Lane | title: Str | sound: Sound? {
@@ -37,7 +38,13 @@ pub view PlayerPart(bar: Bar) {
     <div class="lane counts" aria-hidden="true">
       <span class="lane-title">"You"</span>
       for step in bar.start..bar.end() {
-        <span class="count" class.beat={step % steps_per_beat == 0}>{count_of(step)}</span>
+        <span
+          class="count"
+          class.now={transport.playhead == step}
+          class.beat={step % steps_per_beat == 0}
+        >
+          {count_of(step)}
+        </span>
       }
     </div>
     for lane in Lane.all {

@@ -51,6 +51,14 @@
 .bar :global(.note.slap) { border-radius: 18%; transform: rotate(45deg) scale(0.78); }
 .bar :global(.note.accented) { scale: 1.22; }
 
+.overlay { position: absolute; inset: 0; display: grid; pointer-events: none; }
+
+.playhead {
+  border-radius: 4px;
+  background: rgb(255 240 200 / 0.2);
+  box-shadow: 0 0 14px rgb(255 212 137 / 0.35);
+}
+
 @media (width >= 820px) {
   .second { --gutter: 0px; }
   .second :global(.lane-title) { display: none; }

@@ -1,3 +1,4 @@
+import ../transport
 import ./bars { Bar }
 import ./brackets { Brackets }
 import ./player_part { PlayerPart }
@@ -10,7 +11,18 @@ pub view Score() {
         <PlayerPart bar={bar}/>
         <Brackets bar={bar}/>
         <TenantPart bar={bar}/>
+        <Playhead bar={bar}/>
       </div>
     }
   </section>
+}
+
+view Playhead(bar: Bar) {
+  <div class="overlay">
+    <div class="lane">
+      if transport.playhead is some(step) and bar.meets(step, step + 1) {
+        <div class="playhead" style.grid-column="{bar.line_at(step)}"></div>
+      }
+    </div>
+  </div>
 }

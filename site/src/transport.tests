@@ -1,0 +1,62 @@
+import test_tabs { BrowserTab, css, open_tab, wait }
+import ./listening { FakeSpeaker, heard }
+
+with test_tabs, Speaker = FakeSpeaker {}
+
+// At this tempo a step takes 100 ms.
+fn open_at_150() -> BrowserTab {
+  tab = open_tab("/")
+  tab.type("Tempo", "150")
+  tab
+}
+
+test "Play sounds the score in time, and goes round again" {
+  tab = open_at_150()
+  tab.click("Play")
+  wait(3250ms)
+  expect heard() == [
+    "bass! 0", "slap 200", "slap 300", "low_knock! 400", "high_knock 600", "high_knock 700",
+    "bass! 800", "bass 1100", "slap! 1200", "high_knock! 1300", "high_knock 1500",
+    "bass! 1600", "slap 1800", "slap 1900", "low_knock! 2200", "low_knock 2500", "high_knock 2600",
+    "slap! 2800", "slap 3000", "bass! 3200",
+  ]
+}
+
+test "Stop silences it, and Play starts again from the top" {
+  tab = open_at_150()
+  tab.click("Play")
+  wait(530ms)
+  expect tab.texts(css(".count.now")) == ["2"]
+  tab.click("Stop")
+  wait(5s)
+  expect heard().size == 4 and tab.count(css(".count.now")) == 0
+  tab.click("Play")
+  wait(130ms)
+  expect heard().size == 5 and tab.texts(css(".first .count.now")) == ["1"]
+}
+
+test "an edit is heard while it plays" {
+  tab = open_at_150()
+  tab.click("Hear Tenant")
+  tab.click("Play")
+  wait(150ms)
+  tab.click("Bass on bar 1, beat 2e")
+  wait(600ms)
+  expect heard() == ["bass! 0", "slap 200", "slap 300", "bass 500"]
+}
+
+test "the player's part can be swapped for a click, to practice it" {
+  tab = open_at_150()
+  tab.click("Hear You")
+  tab.click("Hear Click")
+  tab.click("Play")
+  wait(650ms)
+  expect heard() == ["click 0", "click 400", "low_knock! 400", "high_knock 600"]
+}
+
+test "the playhead waits for slow headphones" with Speaker = FakeSpeaker { delay: 200ms } {
+  tab = open_at_150()
+  tab.click("Play")
+  wait(530ms)
+  expect tab.texts(css(".count.now")) == ["&"]
+}
