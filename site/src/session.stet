@@ -1,11 +1,12 @@
 // The duet that's being worked on, and the changes that the player can make to it.
+import widgets/toasts
 import ./music/duet { Duet }
 import ./music/figures { find_open_spaces }
 import ./music/grooves { Groove }
 import ./music/hits { knocks_of }
 import ./music/labels { Labels }
-import ./music/mood { Mood }
-import ./music/pattern { Sound, Step, Stroke, stroke_of }
+import ./music/mood { Mood, Syncopation, Talkativeness }
+import ./music/pattern { Pattern, Sound, Step, Stroke, stroke_of }
 import ./music/tempo { Tempo }
 
 // With this whim, the first thing that a visitor hears is a clear call and response.
@@ -27,8 +28,26 @@ pub fn toggle_accent(step: Step) {
   write(step, stroke_of(stroke.sound, not stroke.is_accented))
 }
 
+pub fn set_talkativeness(talkativeness: Talkativeness) {
+  adapt(@current.pattern, Mood { ..@current.mood, talkativeness })
+}
+
+pub fn set_syncopation(syncopation: Syncopation) {
+  adapt(@current.pattern, Mood { ..@current.mood, syncopation })
+}
+
+pub fn ask_again() {
+  if @current.second_thought() is some(next) {
+    @current = next
+  } else {
+    toasts.show("The tenant can't think of another answer. Try a dial, or change your pattern.")
+  }
+}
+
 pub fn set_tempo(beats_a_minute: Tempo) { @tempo = beats_a_minute }
 
 fn write(step: Step, stroke: Stroke) {
-  @current = @current.adapted_to(@current.pattern.with_stroke(step, stroke), @current.mood)
+  adapt(@current.pattern.with_stroke(step, stroke), @current.mood)
 }
+
+fn adapt(pattern: Pattern, mood: Mood) { @current = @current.adapted_to(pattern, mood) }

@@ -1,10 +1,12 @@
 // The player's pattern together with the tenant's replies. The page's rules are claims here, and no
 // other file can make or change a Duet.
 import ./composer
-import ./mood { Mood }
-import ./pattern { Pattern, Step, step_count }
+import ./mood { Mood, whim_count }
+import ./pattern { Pattern, Sound, Step, step_count }
 import ./phrase { Phrase }
 import ./reply { Reply, count_knocks }
+
+const whims_to_try = 16
 
 pub type Duet {
   pub readonly pattern: Pattern,
@@ -82,6 +84,34 @@ pub fn Duet.adapted_to(self, pattern: Pattern, mood: Mood) -> Duet {
 
   next.fill_gaps()
   next
+}
+
+// Gives a different answer with the same dials and pins, or none if the tenant can't think of one.
+pub fn Duet.second_thought(self) -> Duet? {
+  claim if result is some(next) {
+    next.pattern == @pattern and next.mood.talkativeness == @mood.talkativeness
+  }
+
+  claim if result is some(next) {
+    every reply in @replies {
+      if reply.is_pinned { next.keeps(reply) }
+    }
+  }
+
+  for tries in 1..=whims_to_try {
+    mood = Mood { ..@mood, whim: (@mood.whim + tries) % whim_count }
+    next = @adapted_to(@pattern, mood) catch _ { panic("a whim can't conflict with a pin") }
+    if next.part() != @part() { return next }
+  }
+
+  none
+}
+
+// What the tenant plays on each step, however it's divided into replies.
+fn Duet.part(self) -> List<Sound> {
+  List.filled_by(step_count, step => {
+    @replies.first_where(reply => reply.answer.covers(step))?.answer.sound_at(step) else Sound.rest
+  })
 }
 
 // Pins or unpins the reply that begins on this step. No knock changes.

@@ -1,11 +1,13 @@
 // Turns a duet into single hits, which are what the page draws, counts and plays.
 import ./duet { Duet }
-import ./pattern { Pattern, Sound, Step, step_count }
+import ./pattern { Pattern, Sound, Step, step_count, steps_per_beat }
 import ./reply { Reply, count_knocks }
 
 pub type Drummer = player | tenant
 
 pub data Hit { drummer: Drummer, step: Step, sound: Sound, is_accented: Bool }
+
+pub fn Hit.is_between_beats(self) -> Bool { @step % steps_per_beat != 0 }
 
 pub fn strokes_of(pattern: Pattern) -> List<Hit> {
   var strokes = List<Hit>()

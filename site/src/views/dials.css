@@ -1,0 +1,35 @@
+.dials {
+  display: grid;
+  grid-template-columns: repeat(2, minmax(0, 10.5rem));
+  justify-content: center;
+  gap: 0.7rem 1.25rem;
+  text-align: center;
+}
+
+.dials > button, .tally { grid-column: 1 / -1; justify-self: center; margin: 0; }
+.tally { color: var(--muted-foreground); }
+.tally b { color: var(--cream); }
+
+.face { position: relative; border-radius: 5rem 5rem 6px 6px; }
+.face svg { display: block; width: 100%; }
+.face:has(:focus-visible) { outline: 2px solid var(--lamp); outline-offset: 3px; }
+
+.face input {
+  position: absolute;
+  inset: 0;
+  width: 100%;
+  height: 100%;
+  margin: 0;
+  opacity: 0;
+  cursor: ew-resize;
+}
+
+.plate { fill: #f3e2bf; stroke: #a9772f; stroke-width: 5; stroke-linejoin: round; }
+.face:hover .plate { fill: #fff2d6; }
+.notch { stroke: #c2a877; stroke-width: 2.5; stroke-linecap: round; }
+.notch.reached { stroke: var(--ink); }
+.needle { fill: var(--accent-ink); transition: rotate 250ms cubic-bezier(0.3, 1.6, 0.5, 1); }
+.hub { fill: #c8923c; stroke: #6e411d; stroke-width: 2; }
+
+.ends { display: flex; justify-content: space-between; font-size: 0.82rem; font-weight: 600; }
+.reading { color: var(--lamp); font: italic 1.05rem/1.5 var(--font-heading); }
