@@ -6,30 +6,34 @@ pub const first_pattern = "B-ss----B--bS---B-ss--------S-s-"
 pub const first_answer = "----B-ss-----S-s------B--bs-----"
 
 pub fn player_part(tab: BrowserTab) -> Text {
-  screen = tab.screen()
-  var notation = ""
-  for step in 0..32 {
-    is_bass = screen.contains("[Bass on {place_of(step)}, on]")
-    is_slap = screen.contains("[Slap on {place_of(step)}, on]")
-    notation.add(symbols(is_bass, is_slap, screen.contains("[Accent on {place_of(step)}, on]")))
-  }
-
-  notation
+  notation(
+    basses: places(tab, ".bass-lane [aria-pressed=true]"),
+    slaps: places(tab, ".slap-lane [aria-pressed=true]"),
+    accents: places(tab, ".accent-lane [aria-pressed=true]"),
+  )
 }
 
 pub fn tenant_part(tab: BrowserTab) -> Text {
-  screen = tab.screen()
-  var notation = ""
+  notation(
+    basses: places(tab, ".knock.bass"),
+    slaps: places(tab, ".knock.slap"),
+    accents: places(tab, ".knock.accented"),
+  )
+}
+
+// Each match says something like "Slap on bar 1, beat 2&".
+fn places(tab: BrowserTab, selector: Str) -> List<Text> {
+  tab.texts(css(selector)).map(text => "{text.cut_text(" on ").1 else panic("it has no place")}")
+}
+
+fn notation(basses: [Text] = [], slaps: [Text] = [], accents: [Text] = []) -> Text {
+  var written = ""
   for step in 0..32 {
-    knock = "knock on {place_of(step)}"
-    is_accented =
-      screen.contains("{knock})") and tab.count(css(".accented[aria-label$='{knock}']")) > 0
-    notation.add(
-      symbols(screen.contains("(Low {knock})"), screen.contains("(High {knock})"), is_accented)
-    )
+    place = place_of(step)
+    written.add(symbols(basses.has(place), slaps.has(place), accents.has(place)))
   }
 
-  notation
+  written
 }
 
 table symbols(is_bass: Bool, is_slap: Bool, is_accented: Bool) -> Str {

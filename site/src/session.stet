@@ -1,19 +1,24 @@
 // The duet that's being worked on, and the changes that the player can make to it.
 import widgets/toasts
-import ./music/duet { Duet }
+import ./music/duet { Conflict, Duet }
 import ./music/figures { find_open_spaces }
 import ./music/grooves { Groove }
 import ./music/hits { knocks_of }
 import ./music/labels { Labels }
 import ./music/mood { Mood, Syncopation, Talkativeness }
 import ./music/pattern { Pattern, Sound, Step, Stroke, stroke_of }
+import ./music/reply { Reply, count_knocks }
 import ./music/tempo { Tempo }
 
 // With this whim, the first thing that a visitor hears is a clear call and response.
 pub var current = Duet(Groove.anyone_home.pattern(), Mood { whim: 8 })
 pub var tempo: Tempo = 88
 
+// The pins that have just made the page refuse an edit.
+pub var in_the_way: List<Reply> = []
+
 pub live knocks = knocks_of(@current)
+pub live pinned_knock_count = count_knocks(@current.pins())
 pub live labels = Labels.of(@current)
 pub live open_spaces = find_open_spaces(@current.pattern)
 
@@ -28,7 +33,9 @@ pub fn toggle_accent(step: Step) {
   write(step, stroke_of(stroke.sound, not stroke.is_accented))
 }
 
-pub fn set_talkativeness(talkativeness: Talkativeness) {
+// The dial stops at the knocks that are pinned.
+pub fn set_talkativeness(wanted: Talkativeness) {
+  talkativeness = max(wanted, @pinned_knock_count)
   adapt(@current.pattern, Mood { ..@current.mood, talkativeness })
 }
 
@@ -38,10 +45,16 @@ pub fn set_syncopation(syncopation: Syncopation) {
 
 pub fn ask_again() {
   if @current.second_thought() is some(next) {
-    @current = next
+    change_to(next)
   } else {
     toasts.show("The tenant can't think of another answer. Try a dial, or change your pattern.")
   }
+}
+
+pub fn toggle_pin(reply: Reply) {
+  var next = @current
+  next.set_pinned(reply.answer.start, not reply.is_pinned)
+  change_to(next)
 }
 
 pub fn set_tempo(beats_a_minute: Tempo) { @tempo = beats_a_minute }
@@ -50,4 +63,38 @@ fn write(step: Step, stroke: Stroke) {
   adapt(@current.pattern.with_stroke(step, stroke), @current.mood)
 }
 
-fn adapt(pattern: Pattern, mood: Mood) { @current = @current.adapted_to(pattern, mood) }
+fn adapt(pattern: Pattern, mood: Mood) {
+  next = @current.adapted_to(pattern, mood) catch conflict {
+    offer_to_unpin(pattern, conflict)
+    return
+  }
+
+  change_to(next)
+}
+
+// Any other change withdraws the offer, so the duet is still the same when it's accepted.
+action offer_to_unpin(pattern: Pattern, conflict: Conflict) {
+  restart if running
+
+  @in_the_way = @current.pins_against(pattern)
+  pins = if @in_the_way.size == 1 { "it" } else { "{@in_the_way.size} replies" }
+  if await toasts.show_with_button(explain(conflict), "Unpin {pins} and go ahead", kind: :warning) {
+    var freed = copy @current
+    for pin in @in_the_way { freed.set_pinned(pin.answer.start, false) }
+    change_to(freed.adapted_to(pattern, freed.mood))
+  }
+
+  @in_the_way = []
+}
+
+table explain(conflict: Conflict) -> Str {
+  :accent_on_knock => "That would put an accent on a pinned knock."
+  :figure_lost     => "That would take away a figure that a pinned reply borrows."
+  :too_few_knocks  => "That would leave too few knocks for the pinned replies."
+}
+
+fn change_to(take next: Duet) {
+  @current = next
+  @in_the_way = []
+  offer_to_unpin.stop()
+}

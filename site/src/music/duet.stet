@@ -27,7 +27,7 @@ pub type Duet {
   }
 
 // A change is refused if a pinned reply could stay put only by breaking another rule.
-pub type Conflict = accent_on_knock(pin: Reply) | figure_lost(pin: Reply) | too_few_knocks
+pub type Conflict = accent_on_knock | figure_lost | too_few_knocks
 
 pub fn Duet.new(pattern: Pattern, mood: Mood) -> Duet {
   claim result.pattern == pattern and result.mood == mood
@@ -77,13 +77,20 @@ pub fn Duet.adapted_to(self, pattern: Pattern, mood: Mood) -> Duet {
   var next = Duet.unanswered(pattern, mood)
   for reply in @replies {
     if not reply.is_pinned { continue }
-    if not reply.answer.avoids_accents_of(pattern) { fail Conflict.accent_on_knock(reply) }
-    source = find_again(reply.source, pattern) else fail Conflict.figure_lost(reply)
+    if not reply.answer.avoids_accents_of(pattern) { fail Conflict.accent_on_knock }
+    source = find_again(reply.source, pattern) else fail Conflict.figure_lost
     if not next.admit(Reply { ..reply, source }) { fail Conflict.too_few_knocks }
   }
 
   next.fill_gaps()
   next
+}
+
+// The pinned replies that would have to be let go before the pattern could become this one.
+pub fn Duet.pins_against(self, pattern: Pattern) -> List<Reply> {
+  @pins().filter(pin => {
+    not pin.answer.avoids_accents_of(pattern) or find_again(pin.source, pattern) is none
+  })
 }
 
 // Gives a different answer with the same dials and pins, or none if the tenant can't think of one.

@@ -10,9 +10,7 @@ fn with_pin() -> Duet {
 }
 
 test "an accent can't be put on a pinned knock, but can go between two" {
-  expect with_pin().adapted_to(pattern_of("B-s- b-s- --S"), Mood {}) fails Conflict.accent_on_knock(
-    _
-  )
+  expect with_pin().adapted_to(pattern_of("B-s- b-s- --S"), Mood {}) fails Conflict.accent_on_knock
   duet = with_pin().adapted_to(pattern_of("B-s- b-s- -Ss"), Mood {})
   expect duet.pins() == with_pin().pins()
 }
@@ -20,7 +18,7 @@ test "an accent can't be put on a pinned knock, but can go between two" {
 test "a pin follows its figure to another place, and holds on to the last one" {
   duet = with_pin().adapted_to(pattern_of("B--- b-s-"), Mood {})
   expect duet.pins().map(pin => "{written(pin.source)} {written(pin.answer)}") == ["b-s@4 b-s@8"]
-  expect duet.adapted_to(pattern_of("B--- bbs-"), Mood {}) fails Conflict.figure_lost(_)
+  expect duet.adapted_to(pattern_of("B--- bbs-"), Mood {}) fails Conflict.figure_lost
 }
 
 test "the talkativeness can come down to the pinned knocks, and no further" {

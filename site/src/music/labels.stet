@@ -13,6 +13,8 @@ pub data Label { letter: Char, color: Int }
 pub data Bracket { place: Phrase, label: Label }
 pub data Credit { reply: Reply, label: Label }
 
+pub fn Credit.title(self) -> Text { "{@label.letter} {@reply.treatment().name}" }
+
 // Both lists are in the order in which they're played.
 pub data Labels { brackets: List<Bracket>, credits: List<Credit> }
 

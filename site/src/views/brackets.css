@@ -15,14 +15,40 @@
 }
 
 .figure { height: 1.35rem; border-top: 0; border-radius: 0 0 6px 6px; }
-.answer { border-bottom: 0; border-radius: 6px 6px 0 0; }
+
+.answer {
+  width: auto;
+  min-width: 0;
+  min-height: 0;
+  padding: 0;
+  border-bottom: 0;
+  border-radius: 6px 6px 0 0;
+  cursor: pointer;
+}
+
+.answer:hover { background: color-mix(in srgb, var(--figure) 22%, transparent); }
+.answer[aria-pressed="true"] { background: var(--figure); color: var(--inside); }
+.pin { display: flex; font-size: 0.8rem; opacity: 0.7; rotate: 40deg; transition: rotate 150ms; }
+[aria-pressed="true"] .pin { opacity: 1; rotate: 0deg; }
+[aria-pressed="true"] .pin :global(svg) { fill: currentColor; }
+
+.in-the-way { outline: 3px solid #ff6a45; outline-offset: 2px; animation: protest 110ms 4; }
+
+@keyframes protest {
+  25% { translate: -3px; }
+  75% { translate: 3px; }
+}
 
 /* A bracket that crosses the bar line is drawn in two open halves. */
 .runs-in { margin-left: 0; border-left: 0; border-start-start-radius: 0; border-end-start-radius: 0; }
 .runs-on { margin-right: 0; border-right: 0; border-start-end-radius: 0; border-end-end-radius: 0; }
 
-@container (width < 6rem) {
+@container (width < 6.1rem) {
   .answer i { display: none; }
+}
+
+@container (width < 2.2rem) {
+  .pin { display: none; }
 }
 
 .ribbons { display: block; width: 100%; height: 3.4rem; }

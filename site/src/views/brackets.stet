@@ -1,7 +1,8 @@
 // The middle of the score. A bracket lies under each of the player's figures and over each of the
 // tenant's answers, and a ribbon runs from the one to the other.
+import icons { Icon }
 import ../music/labels { Credit }
-import ../music/pattern { steps_per_bar }
+import ../music/pattern { place_of, steps_per_bar }
 import ../music/phrase { Phrase }
 import ../music/reply { Reply }
 import ../session
@@ -41,15 +42,20 @@ view FigureBrackets(bar: Bar) {
 view AnswerBracket(bar: Bar, credit: Credit) {
   live answer = credit.reply.answer
 
-  <span
-    class="bracket answer color-{credit.label.color}"
+  <button
+    class="plain bracket answer color-{credit.label.color}"
+    class.in-the-way={session.in_the_way.has(credit.reply)}
     class.runs-in={@answer.start < bar.start}
     class.runs-on={@answer.end() > bar.end()}
     style.grid-column="{bar.line_at(@answer.start)} / {bar.line_at(@answer.end())}"
+    aria-label="Pin {credit.title()}, on {place_of(@answer.start)}"
+    aria-pressed={credit.reply.is_pinned}
+    on.click={session.toggle_pin(credit.reply)}
   >
     <b>"{credit.label.letter}"</b>
     <i>" {credit.reply.treatment().name}"</i>
-  </span>
+    <span class="pin"><Icon name={icons.pin}/></span>
+  </button>
 }
 
 // Each bar draws all the ribbons, a step to a unit, and its viewBox shows its own half of them.

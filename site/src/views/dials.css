@@ -28,6 +28,7 @@
 .face:hover .plate { fill: #fff2d6; }
 .notch { stroke: #c2a877; stroke-width: 2.5; stroke-linecap: round; }
 .notch.reached { stroke: var(--ink); }
+.notch.blocked { stroke: #d2451e; stroke-width: 5; }
 .needle { fill: var(--accent-ink); transition: rotate 250ms cubic-bezier(0.3, 1.6, 0.5, 1); }
 .hub { fill: #c8923c; stroke: #6e411d; stroke-width: 2; }
 

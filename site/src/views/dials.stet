@@ -11,6 +11,7 @@ pub view Dials() {
       title="Talkativeness"
       low="Shy"
       high="Talkative"
+      least={session.pinned_knock_count}
       most={max_talkativeness}
       setting={@mood.talkativeness}
       reading={talkativeness_reading(@mood.talkativeness)}
@@ -34,7 +35,9 @@ pub view Dials() {
 }
 
 fn talkativeness_reading(knocks: Talkativeness) -> Text {
-  if knocks == 0 { "no knocks at all" } else { "at most {knocks.with_noun("knock", "knocks")}" }
+  if knocks == 0 { return "no knocks at all" }
+  if knocks == session.pinned_knock_count { return "held at {knocks} by your pins" }
+  "at most {knocks.with_noun("knock", "knocks")}"
 }
 
 table syncopation_reading(syncopation: Syncopation) -> Str {
@@ -49,7 +52,16 @@ table syncopation_reading(syncopation: Syncopation) -> Str {
 const sweep = 72.0
 
 // The browser's own slider lies unseen over the picture, and gives it its keys, touch and voice.
-view Dial(title: Str, low: Str, high: Str, most: Int, setting: Int, reading: Str, on.turn: Int) {
+view Dial(
+  title: Str,
+  low: Str,
+  high: Str,
+  most: Int,
+  setting: Int,
+  reading: Str,
+  least: Int = 0,
+  on.turn: Int,
+) {
   <div class="dial">
     <div class="face">
       <svg viewBox="-80 -78 160 94" aria-hidden="true">
@@ -58,6 +70,7 @@ view Dial(title: Str, low: Str, high: Str, most: Int, setting: Int, reading: Str
           <path
             class="notch"
             class.reached={notch <= setting}
+            class.blocked={notch < least}
             d="M 0 -67 v 11"
             transform="rotate({angle(notch, most)})"
           />

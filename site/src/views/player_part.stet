@@ -76,7 +76,6 @@ view Cell(lane: Lane, step: Step) {
     id="cell-{lane.name}-{step}"
     class="plain cell"
     class.beat={step % steps_per_beat == 0}
-    aria-label="{lane.title} on {place_of(step)}"
     aria-pressed={@is_on}
     aria-disabled={@is_idle}
     tabindex={if @cursor == (lane, step) { 0 } else { -1 }}
@@ -84,6 +83,7 @@ view Cell(lane: Lane, step: Step) {
     on.focus={@cursor = (lane, step)}
     on.keydown={move_cursor(event, lane, step)}
   >
+    <span class="sr-only">"{lane.title} on {place_of(step)}"</span>
     if lane == :accent {
       if not @is_idle { <span class="accent-mark"></span> }
     } else {

@@ -24,9 +24,9 @@ view KnockLane(bar: Bar, sound: Sound, title: Str) {
           <span
             class="note knock {sound.name} color-{color_on(step)}"
             class.accented={knock.is_accented}
-            role="img"
-            aria-label="{title} knock on {place_of(step)}"
-          ></span>
+          >
+            <span class="sr-only">"{title} knock on {place_of(step)}"</span>
+          </span>
         }
       </div>
     }
