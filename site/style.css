@@ -11,7 +11,8 @@
   --cream: #f8ead2;
 }
 
-html, body { background: #1e1512; }
+html { background: #1e1512; }
+body { background: radial-gradient(44rem 22rem at 50% 10rem, #452a18, transparent) no-repeat; }
 
 main {
   display: grid;

@@ -1,6 +1,6 @@
 // Plays the duet round and round, and says which step is being heard.
 import ./music/hits { Drummer, Hit, strokes_of }
-import ./music/pattern { Step, step_count, steps_per_bar, steps_per_beat }
+import ./music/pattern { Sound, Step, step_count, steps_per_bar, steps_per_beat }
 import ./music/tempo { step_length }
 import ./session
 import ./sound/speaker { Speaker, page_time }
@@ -9,10 +9,15 @@ import ./sound/synth { Note, note_for }
 // Each step goes to the speaker this early, so that a late timer doesn't make it late.
 const lookahead = 90ms
 
+// A hit that has just been heard. It's fresh for an instant, and then lingers while it fades.
+pub data Echo { key id: Int, hit: Hit, is_fresh: Bool = true }
+
 pub var is_playing = false
 pub var playhead: Step? = none
 pub var muted = Set<Drummer>()
 pub var has_click = false
+pub var echoes: List<Echo> = []
+var echo_count = 0
 
 pub fn toggle_playing() {
   Speaker.wake()
@@ -26,6 +31,14 @@ pub fn toggle_muted(drummer: Drummer) {
 }
 
 pub fn toggle_click() { @has_click = not @has_click }
+
+// Plays the drum now, by hand.
+pub fn strike(sound: Sound) {
+  hit = Hit { drummer: :player, step: @playhead else 0, sound, is_accented: true }
+  Speaker.wake()
+  Speaker.play(note_for(hit), page_time())
+  show_hit(hit)
+}
 
 task keep_time {
   run while @is_playing
@@ -53,16 +66,32 @@ fn click_on(step: Step) -> Note {
 fn play_step(step: Step, hits: [Hit], due: Duration) -> Duration {
   on_step = hits.filter(hit => hit.step == step)
   for hit in on_step { Speaker.play(note_for(hit), due) }
-  show_step(step, due + Speaker.latency())
+  show_step(step, on_step, due + Speaker.latency())
 
   next = due + step_length(session.tempo)
   await sleep(next - lookahead - page_time())
   max(next, page_time())
 }
 
-action show_step(step: Step, heard_at: Duration) {
+action show_step(step: Step, hits: List<Hit>, heard_at: Duration) {
   overlap if running
 
   await sleep(heard_at - page_time())
   @playhead = step
+  for hit in hits { show_hit(hit) }
+}
+
+action show_hit(hit: Hit) {
+  overlap if running
+
+  @echo_count += 1
+  id = @echo_count
+  @echoes.push(Echo { id, hit })
+  await sleep(70ms)
+  for edit echo in @echoes {
+    if echo.id == id { echo.is_fresh = false }
+  }
+
+  await sleep(750ms)
+  @echoes.retain(echo => echo.id != id)
 }

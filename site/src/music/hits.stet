@@ -9,6 +9,16 @@ pub data Hit { drummer: Drummer, step: Step, sound: Sound, is_accented: Bool }
 
 pub fn Hit.is_between_beats(self) -> Bool { @step % steps_per_beat != 0 }
 
+// How the hit is spoken. A rhythm that can be said is easier to play.
+pub fn Hit.word(self) -> Str { word_for(@drummer, @sound) }
+
+table word_for(drummer: Drummer, sound: Sound) -> Str {
+  :player | :bass => "boom"
+  :player | _     => "tak"
+  :tenant | :bass => "knock"
+  :tenant | _     => "tik"
+}
+
 pub fn strokes_of(pattern: Pattern) -> List<Hit> {
   var strokes = List<Hit>()
   for step in 0..step_count {
