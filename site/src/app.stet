@@ -1,5 +1,6 @@
 import widgets/toasts
 import ./sound/speaker { Speaker, WebAudio }
+import ./views/replies { Replies }
 import ./views/score { Score }
 import ./views/stage { Stage }
 import ./views/toolbar { Toolbar }
@@ -11,6 +12,7 @@ view Page() {
     <Stage/>
     <Toolbar/>
     <Score/>
+    <Replies/>
     <toasts.ToastList/>
   </main>
 }

@@ -1,6 +1,7 @@
 // Plays the duet round and round, and says which step is being heard.
-import ./music/hits { Drummer, Hit, strokes_of }
+import ./music/hits { Drummer, Hit, knocks_in, strokes_in, strokes_of }
 import ./music/pattern { Sound, Step, step_count, steps_per_bar, steps_per_beat }
+import ./music/reply { Reply }
 import ./music/tempo { step_length }
 import ./session
 import ./sound/speaker { Speaker, page_time }
@@ -12,19 +13,23 @@ const lookahead = 90ms
 // A hit that has just been heard. It's fresh for an instant, and then lingers while it fades.
 pub data Echo { key id: Int, hit: Hit, is_fresh: Bool = true }
 
-pub var is_playing = false
+pub type Mode = stopped | looping | comparing(Reply)
+
+pub var mode = Mode.stopped
 pub var playhead: Step? = none
 pub var muted = Set<Drummer>()
 pub var has_click = false
 pub var echoes: List<Echo> = []
 var echo_count = 0
 
+pub live is_looping = @mode == :looping
+
 pub fn toggle_playing() {
-  Speaker.wake()
-  @is_playing = not @is_playing
-  show_step.stop()
-  @playhead = none
+  switch_to(if @is_looping { :stopped } else { :looping })
 }
+
+// Plays a reply's figure and then its answer, once and by themselves.
+pub fn compare(reply: Reply) { switch_to(:comparing(reply)) }
 
 pub fn toggle_muted(drummer: Drummer) {
   if @muted.has(drummer) { @muted.swap_remove(drummer) } else { @muted.add(drummer) }
@@ -40,9 +45,29 @@ pub fn strike(sound: Sound) {
   show_hit(hit)
 }
 
-task keep_time {
-  run while @is_playing
+fn switch_to(next: Mode) {
+  Speaker.wake()
+  show_step.stop()
+  @playhead = none
+  @mode = next
+  perform(next)
+}
 
+action perform(wanted: Mode) {
+  restart if running
+
+  match wanted {
+    :stopped => return
+    :looping => await play_round_and_round()
+    :comparing(reply) => await play_call_and_answer(reply)
+  }
+
+  show_step.stop()
+  @playhead = none
+  @mode = :stopped
+}
+
+fn play_round_and_round() {
   var due = page_time() + lookahead
   loop {
     for step in 0..step_count {
@@ -50,6 +75,29 @@ task keep_time {
       due = await play_step(step, audible_hits(), due)
     }
   }
+}
+
+fn play_call_and_answer(reply: Reply) {
+  var due = page_time() + lookahead
+  for step in reply.source.start..reply.source.end() {
+    if has_gone(reply) { return }
+    due = await play_step(step, strokes_of(session.current.pattern), due)
+  }
+
+  // The pause brings the answer in on its own part of the beat, so that a shift can be heard.
+  pause = (reply.answer.start - reply.source.end()).floor_mod(steps_per_beat)
+  due += step_length(session.tempo) * pause
+  for step in reply.answer.start..reply.answer.end() {
+    await sleep(due - lookahead - page_time())
+    if has_gone(reply) { return }
+    due = await play_step(step, knocks_in(reply), due)
+  }
+
+  await sleep(due + Speaker.latency() - page_time())
+}
+
+fn has_gone(reply: Reply) -> Bool {
+  session.current.replies.all(other => other.answer != reply.answer)
 }
 
 // This is read afresh for each step, so an edit is heard at once.

@@ -1,6 +1,7 @@
 // Turns a duet into single hits, which are what the page draws, counts and plays.
 import ./duet { Duet }
 import ./pattern { Pattern, Sound, Step, step_count, steps_per_beat }
+import ./phrase { Phrase }
 import ./reply { Reply, count_knocks }
 
 pub type Drummer = player | tenant
@@ -28,6 +29,10 @@ pub fn strokes_of(pattern: Pattern) -> List<Hit> {
   }
 
   strokes
+}
+
+pub fn strokes_in(figure: Phrase, pattern: Pattern) -> List<Hit> {
+  strokes_of(pattern).filter(stroke => figure.covers(stroke.step))
 }
 
 // The tenant accents the first knock of each reply.

@@ -6,9 +6,9 @@ pub data Reply { source: Phrase, answer: Phrase, is_pinned: Bool = false }
   where is_borrowed(answer.sounds, source.sounds)
 
 pub table Treatment | meaning: Str {
-  quoted            | "the whole figure, on the same part of the beat"
-  shifted           | "the whole figure, moved to another part of the beat"
-  shortened         | "just the beginning or the end of the figure"
+  quoted            | "All of it, on the same part of the beat."
+  shifted           | "All of it, on another part of the beat."
+  shortened         | "Just its beginning or its end."
 }
 
 // Whether an answer is all of a figure, or its beginning, or its end.

@@ -26,7 +26,7 @@
   cursor: pointer;
 }
 
-.answer:hover { background: color-mix(in srgb, var(--figure) 22%, transparent); }
+.bracket.lit { background: color-mix(in srgb, var(--figure) 22%, transparent); }
 .answer[aria-pressed="true"] { background: var(--figure); color: var(--inside); }
 .pin { display: flex; font-size: 0.8rem; opacity: 0.7; rotate: 40deg; transition: rotate 150ms; }
 [aria-pressed="true"] .pin { opacity: 1; rotate: 0deg; }
@@ -62,6 +62,8 @@
   transition: fill-opacity 200ms;
   animation: appear 400ms;
 }
+
+.ribbon.lit { fill-opacity: 0.55; }
 
 @keyframes appear {
   from { opacity: 0; }

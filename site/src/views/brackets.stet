@@ -6,6 +6,7 @@ import ../music/pattern { place_of, steps_per_bar }
 import ../music/phrase { Phrase }
 import ../music/reply { Reply }
 import ../session
+import ../spotlight
 import ./bars { Bar }
 
 pub view Brackets(bar: Bar) {
@@ -29,6 +30,7 @@ view FigureBrackets(bar: Bar) {
       if not is_in(bar, place) { continue }
       <span
         class="bracket figure color-{bracket.label.color}"
+        class.lit={spotlight.is_on_figure(place)}
         class.runs-in={place.start < bar.start}
         class.runs-on={place.end() > bar.end()}
         style.grid-column="{bar.line_at(place.start)} / {bar.line_at(place.end())}"
@@ -44,6 +46,7 @@ view AnswerBracket(bar: Bar, credit: Credit) {
 
   <button
     class="plain bracket answer color-{credit.label.color}"
+    class.lit={spotlight.is_on(credit.reply)}
     class.in-the-way={session.in_the_way.has(credit.reply)}
     class.runs-in={@answer.start < bar.start}
     class.runs-on={@answer.end() > bar.end()}
@@ -51,6 +54,8 @@ view AnswerBracket(bar: Bar, credit: Credit) {
     aria-label="Pin {credit.title()}, on {place_of(@answer.start)}"
     aria-pressed={credit.reply.is_pinned}
     on.click={session.toggle_pin(credit.reply)}
+    on.pointerenter={spotlight.point_at(credit.reply)}
+    on.pointerleave={spotlight.point_away()}
   >
     <b>"{credit.label.letter}"</b>
     <i>" {credit.reply.treatment().name}"</i>
@@ -67,7 +72,11 @@ view Ribbons(bar: Bar) {
     aria-hidden="true"
   >
     for credit in session.labels.credits key ribbon(credit.reply) {
-      <path class="ribbon color-{credit.label.color}" d={ribbon(credit.reply)}/>
+      <path
+        class="ribbon color-{credit.label.color}"
+        class.lit={spotlight.is_on(credit.reply)}
+        d={ribbon(credit.reply)}
+      />
     }
   </svg>
 }

@@ -8,8 +8,8 @@ pub view Toolbar() {
   <div class="toolbar">
     <div class="group">
       <button class="primary play" on.click={transport.toggle_playing()}>
-        <Icon name={if transport.is_playing { icons.square } else { icons.play }}/>
-        if transport.is_playing { "Stop" } else { "Play" }
+        <Icon name={if transport.is_looping { icons.square } else { icons.play }}/>
+        if transport.is_looping { "Stop" } else { "Play" }
       </button>
     </div>
     <label class="tempo">

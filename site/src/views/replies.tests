@@ -1,0 +1,47 @@
+import test_tabs { css, in_row, open_tab, wait }
+import ../listening { FakeSpeaker, heard }
+import ../sound/speaker { Speaker }
+
+with test_tabs, Speaker = FakeSpeaker {}
+
+test "a card says what was borrowed, from where and to where" {
+  tab = open_tab("/")
+  expect tab.texts(css(".reply h3")) == ["A quoted", "C shifted", "B shifted"]
+  expect tab.texts(css(".reply.color-1 small"))
+    == ["You, from bar 1, beat 3", "Tenant, from bar 2, beat 2&"]
+  expect tab.texts(css(".reply.color-1 .said")).join(" ") == "boom · · boom tak knock · · knock tik"
+  expect tab.texts(css(".reply.color-1 .count")).join("") == "3e&a4&a3e&"
+}
+
+test "a card pins its own reply" {
+  tab = open_tab("/")
+  tab.click(in_row("C shifted", "Pin"))
+  expect tab.name_of(css(".answer[aria-pressed=true]")) == "Pin C shifted, on bar 1, beat 4e"
+}
+
+test "Hear both plays the figure and then the answer, keeps their places in the beat, and stops" {
+  tab = open_tab("/")
+  tab.type("Tempo", "150")
+  tab.click(in_row("C shifted", "Hear both"))
+  wait(5s)
+  expect heard() == ["slap! 0", "slap 200", "high_knock! 500", "high_knock 700"]
+  expect tab.count(css(".playhead")) == 0
+}
+
+test "Hear both stops if its reply goes" {
+  tab = open_tab("/")
+  tab.click(in_row("C shifted", "Hear both"))
+  wait(100ms)
+  tab.type("Talkativeness", "0")
+  wait(5s)
+  expect heard() == ["slap! 0"]
+}
+
+test "a reply and its own figure light up under the pointer, and as it's played" {
+  tab = open_tab("/")
+  tab.hover(css(".reply.color-2"))
+  expect tab.texts(css(".figure.lit")) == ["C"]
+  tab.click("Play")
+  wait(1s)
+  expect tab.texts(css(".figure.lit")) == ["A"] and tab.texts(css(".lit h3")) == ["A quoted"]
+}
