@@ -1,4 +1,6 @@
-// The top of the page: its title, the drum and the dials.
+// The top of the page: its title, the tenant's note, the drum and the dials.
+import ../music/remarks { remark_on }
+import ../session
 import ./dials { Dials }
 import ./drum { Drum }
 
@@ -9,6 +11,10 @@ pub view Stage() {
       <p>
         "Write two bars on the wood below, and press Play. The tenant knocks back in your gaps, with figures borrowed from you."
       </p>
+      <figure class="slip">
+        <blockquote>{remark_on(session.current, session.labels)}</blockquote>
+        <figcaption>"— the tenant"</figcaption>
+      </figure>
     </header>
     <Drum/>
     <Dials/>
