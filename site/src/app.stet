@@ -1,4 +1,5 @@
 import widgets/toasts
+import widgets/tooltips
 import ./sound/speaker { Speaker, WebAudio }
 import ./views/replies { Replies }
 import ./views/score { Score }
@@ -14,5 +15,6 @@ view Page() {
     <Score/>
     <Replies/>
     <toasts.ToastList/>
+    <tooltips.Tooltips/>
   </main>
 }

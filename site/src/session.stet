@@ -1,4 +1,5 @@
 // The duet that's being worked on, and the changes that the player can make to it.
+import extra/undo
 import widgets/toasts
 import ./music/duet { Conflict, Duet }
 import ./music/figures { find_open_spaces }
@@ -10,6 +11,8 @@ import ./music/pattern { Pattern, Sound, Step, Stroke, stroke_of }
 import ./music/reply { Reply, count_knocks }
 import ./music/tempo { Tempo }
 
+type Dial = talkativeness | syncopation
+
 // With this whim, the first thing that a visitor hears is a clear call and response.
 pub var current = Duet(Groove.anyone_home.pattern(), Mood { whim: 8 })
 pub var tempo: Tempo = 88
@@ -17,6 +20,13 @@ pub var tempo: Tempo = 88
 // The pins that have just made the page refuse an edit.
 pub var in_the_way: List<Reply> = []
 
+var history = undo.History<Duet>.new()
+
+// The dial that made the latest change, if one did.
+var turning: Dial? = none
+
+pub live can_undo = @history.can_undo()
+pub live can_redo = @history.can_redo()
 pub live knocks = knocks_of(@current)
 pub live pinned_knock_count = count_knocks(@current.pins())
 pub live labels = Labels.of(@current)
@@ -33,14 +43,16 @@ pub fn toggle_accent(step: Step) {
   write(step, stroke_of(stroke.sound, not stroke.is_accented))
 }
 
+pub fn set_pattern(pattern: Pattern) { adapt(pattern, @current.mood) }
+
 // The dial stops at the knocks that are pinned.
 pub fn set_talkativeness(wanted: Talkativeness) {
   talkativeness = max(wanted, @pinned_knock_count)
-  adapt(@current.pattern, Mood { ..@current.mood, talkativeness })
+  adapt(@current.pattern, Mood { ..@current.mood, talkativeness }, dial: :talkativeness)
 }
 
 pub fn set_syncopation(syncopation: Syncopation) {
-  adapt(@current.pattern, Mood { ..@current.mood, syncopation })
+  adapt(@current.pattern, Mood { ..@current.mood, syncopation }, dial: :syncopation)
 }
 
 pub fn ask_again() {
@@ -59,17 +71,24 @@ pub fn toggle_pin(reply: Reply) {
 
 pub fn set_tempo(beats_a_minute: Tempo) { @tempo = beats_a_minute }
 
-fn write(step: Step, stroke: Stroke) {
-  adapt(@current.pattern.with_stroke(step, stroke), @current.mood)
+pub fn go_back() {
+  if @history.undo(edit @current) { settle() }
 }
 
-fn adapt(pattern: Pattern, mood: Mood) {
+pub fn go_forward() {
+  if @history.redo(edit @current) { settle() }
+}
+
+fn write(step: Step, stroke: Stroke) { set_pattern(@current.pattern.with_stroke(step, stroke)) }
+
+fn adapt(pattern: Pattern, mood: Mood, dial: Dial? = none) {
+  if pattern == @current.pattern and mood == @current.mood { return }
   next = @current.adapted_to(pattern, mood) catch conflict {
     offer_to_unpin(pattern, conflict)
     return
   }
 
-  change_to(next)
+  change_to(next, dial: dial)
 }
 
 // Any other change withdraws the offer, so the duet is still the same when it's accepted.
@@ -93,8 +112,15 @@ table explain(conflict: Conflict) -> Str {
   :too_few_knocks  => "That would leave too few knocks for the pinned replies."
 }
 
-fn change_to(take next: Duet) {
+// A run of changes by one dial is a single step to undo.
+fn change_to(take next: Duet, dial: Dial? = none) {
+  if dial is none or dial != @turning { @history.record(@current) }
   @current = next
+  settle(dial: dial)
+}
+
+fn settle(dial: Dial? = none) {
+  @turning = dial
   @in_the_way = []
   offer_to_unpin.stop()
 }

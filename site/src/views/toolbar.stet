@@ -1,5 +1,8 @@
 import icons { Icon }
+import widgets/menus
+import ../music/grooves { Groove }
 import ../music/hits { Drummer }
+import ../music/pattern { Pattern }
 import ../music/tempo { fastest, slowest }
 import ../session
 import ../transport
@@ -28,7 +31,39 @@ pub view Toolbar() {
       <PartToggle drummer={:tenant} title="Tenant"/>
       <SoundToggle title="Click" is_on={transport.has_click} on.toggle={transport.toggle_click()}/>
     </div>
+    <PatternTools/>
   </div>
+}
+
+view PatternTools() {
+  <div class="group pattern-tools">
+    <menus.Menu>
+      view label() { "Grooves" <Icon name={icons.chevron_down}/> }
+      for groove in Groove.all {
+        <menus.MenuItem on.click={session.set_pattern(groove.pattern())}>
+          {groove.title}
+        </menus.MenuItem>
+      }
+    </menus.Menu>
+    <button
+      class="ghost"
+      disabled={session.current.pattern.is_silent()}
+      on.click={session.set_pattern(Pattern {})}
+    >
+      <Icon name={icons.eraser}/>
+      "Clear"
+    </button>
+    <IconButton title="Undo" disabled={not session.can_undo} on.click={session.go_back()}>
+      <Icon name={icons.undo_2}/>
+    </IconButton>
+    <IconButton title="Redo" disabled={not session.can_redo} on.click={session.go_forward()}>
+      <Icon name={icons.redo_2}/>
+    </IconButton>
+  </div>
+}
+
+view IconButton(title: Str, children: view(), ...button) {
+  <button class="ghost icon" aria-label={title} data-tip={title} ...>children()</button>
 }
 
 view PartToggle(drummer: Drummer, title: Str) {
