@@ -1,4 +1,5 @@
 // Plays the duet round and round, and says which step is being heard.
+import ./echoes
 import ./music/hits { Drummer, Hit, knocks_in, strokes_in, strokes_of }
 import ./music/pattern { Sound, Step, step_count, steps_per_bar, steps_per_beat }
 import ./music/reply { Reply }
@@ -10,17 +11,12 @@ import ./sound/synth { Note, note_for }
 // Each step goes to the speaker this early, so that a late timer doesn't make it late.
 const lookahead = 90ms
 
-// A hit that has just been heard. It's fresh for an instant, and then lingers while it fades.
-pub data Echo { key id: Int, hit: Hit, is_fresh: Bool = true }
-
 pub type Mode = stopped | looping | comparing(Reply)
 
 pub var mode = Mode.stopped
 pub var playhead: Step? = none
 pub var muted = Set<Drummer>()
 pub var has_click = false
-pub var echoes: List<Echo> = []
-var echo_count = 0
 
 pub live is_looping = @mode == :looping
 
@@ -42,7 +38,7 @@ pub fn strike(sound: Sound) {
   hit = Hit { drummer: :player, step: @playhead else 0, sound, is_accented: true }
   Speaker.wake()
   Speaker.play(note_for(hit), page_time())
-  show_hit(hit)
+  echoes.show(hit)
 }
 
 fn switch_to(next: Mode) {
@@ -126,20 +122,5 @@ action show_step(step: Step, hits: List<Hit>, heard_at: Duration) {
 
   await sleep(heard_at - page_time())
   @playhead = step
-  for hit in hits { show_hit(hit) }
-}
-
-action show_hit(hit: Hit) {
-  overlap if running
-
-  @echo_count += 1
-  id = @echo_count
-  @echoes.push(Echo { id, hit })
-  await sleep(70ms)
-  for edit echo in @echoes {
-    if echo.id == id { echo.is_fresh = false }
-  }
-
-  await sleep(750ms)
-  @echoes.retain(echo => echo.id != id)
+  for hit in hits { echoes.show(hit) }
 }

@@ -1,4 +1,5 @@
 // The box drum, which can be struck, and which shows each hit as it's heard.
+import ../echoes { is_hitting }
 import ../music/hits { Drummer, Hit }
 import ../music/pattern { Sound }
 import ../transport
@@ -18,17 +19,13 @@ pub view Drum() {
         <Cabinet/>
         <SoundHole is_knocking={is_hitting(:tenant)}/>
       </g>
-      for echo in transport.echoes {
+      for echo in echoes.recent {
         <Splash hit={echo.hit} row={echo.id % 4}/>
       }
     </svg>
     <Pad sound={:slap} title="Slap the edge"/>
     <Pad sound={:bass} title="Thump the bass"/>
   </div>
-}
-
-fn is_hitting(drummer: Drummer) -> Bool {
-  transport.echoes.any(echo => echo.is_fresh and echo.hit.drummer == drummer)
 }
 
 // A drum sounds as the hand lands. A click with no count comes from a key or a screen reader.
