@@ -38,6 +38,11 @@ pub fn toggle_sound(step: Step, sound: Sound) {
   write(step, if stroke.sound == sound { :rest } else { stroke_of(sound, stroke.is_accented) })
 }
 
+// Tapping a stroke that's already written leaves it, so a pattern can be played over and over.
+pub fn tap_in(step: Step, sound: Sound) {
+  write(step, stroke_of(sound, @current.pattern.is_accented(step)))
+}
+
 pub fn toggle_accent(step: Step) {
   stroke = @current.pattern.strokes[step]
   write(step, stroke_of(stroke.sound, not stroke.is_accented))

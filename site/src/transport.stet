@@ -1,9 +1,9 @@
-// Plays the duet round and round, and says which step is being heard.
+// Plays the duet round and round, says which step is being heard, and times the player's taps.
 import ./echoes
 import ./music/hits { Drummer, Hit, knocks_in, strokes_in, strokes_of }
 import ./music/pattern { Sound, Step, step_count, steps_per_bar, steps_per_beat }
 import ./music/reply { Reply }
-import ./music/tempo { step_length }
+import ./music/tempo { step_length, steps_in }
 import ./session
 import ./sound/speaker { Speaker, page_time }
 import ./sound/synth { Note, note_for }
@@ -13,15 +13,30 @@ const lookahead = 90ms
 
 pub type Mode = stopped | looping | comparing(Reply)
 
+// A step that has gone to the speaker. `position` counts from the top, and is negative in a
+// count-in.
+type Sent { position: Int, heard_at: Duration }
+
 pub var mode = Mode.stopped
 pub var playhead: Step? = none
 pub var muted = Set<Drummer>()
 pub var has_click = false
+pub var is_recording = false
+
+var last_sent = Sent { position: 0, heard_at: 0s }
+
+// The position of the latest tap. One that's early mustn't be played again an instant later.
+var last_tapped: Int? = none
 
 pub live is_looping = @mode == :looping
+pub live is_counting_in = @is_recording and @last_sent.position < 0
 
 pub fn toggle_playing() {
   switch_to(if @is_looping { :stopped } else { :looping })
+}
+
+pub fn toggle_recording() {
+  if @is_looping { @is_recording = not @is_recording } else { switch_to(:looping, records: true) }
 }
 
 // Plays a reply's figure and then its answer, once and by themselves.
@@ -33,19 +48,27 @@ pub fn toggle_muted(drummer: Drummer) {
 
 pub fn toggle_click() { @has_click = not @has_click }
 
-// Plays the drum now, by hand.
+// Plays the drum now, by hand. While recording, that also writes the stroke on the nearest step.
 pub fn strike(sound: Sound) {
   hit = Hit { drummer: :player, step: @playhead else 0, sound, is_accented: true }
   Speaker.wake()
   Speaker.play(note_for(hit), page_time())
   echoes.show(hit)
+  if not @is_recording { return }
+
+  position = @last_sent.position + steps_in(page_time() - @last_sent.heard_at, session.tempo)
+  if position < 0 { return }
+  @last_tapped = position
+  session.tap_in(position % step_count, sound)
 }
 
-fn switch_to(next: Mode) {
+fn switch_to(next: Mode, records: Bool = false) {
   Speaker.wake()
   show_step.stop()
   @playhead = none
   @mode = next
+  @is_recording = records
+  @last_tapped = none
   perform(next)
 }
 
@@ -65,11 +88,14 @@ action perform(wanted: Mode) {
 
 fn play_round_and_round() {
   var due = page_time() + lookahead
+  var position = if @is_recording { -steps_per_bar } else { 0 }
   loop {
-    for step in 0..step_count {
-      if @has_click and step % steps_per_beat == 0 { Speaker.play(click_on(step), due) }
-      due = await play_step(step, audible_hits(), due)
-    }
+    step = position.floor_mod(step_count)
+    is_clicking = @has_click or @is_recording or position < 0
+    if is_clicking and step % steps_per_beat == 0 { Speaker.play(click_on(step), due) }
+    @last_sent = Sent { position, heard_at: due + Speaker.latency() }
+    due = await play_step(step, audible_hits(position), due)
+    position += 1
   }
 }
 
@@ -97,8 +123,10 @@ fn has_gone(reply: Reply) -> Bool {
 }
 
 // This is read afresh for each step, so an edit is heard at once.
-fn audible_hits() -> List<Hit> {
-  (strokes_of(session.current.pattern) + session.knocks).filter(hit => not @muted.has(hit.drummer))
+fn audible_hits(position: Int) -> List<Hit> {
+  if position < 0 { return [] }
+  strokes = if position == @last_tapped { List<Hit>() } else { strokes_of(session.current.pattern) }
+  (strokes + session.knocks).filter(hit => not @muted.has(hit.drummer))
 }
 
 fn click_on(step: Step) -> Note {

@@ -1,5 +1,6 @@
 import test_tabs { BrowserTab, css, open_tab, wait }
 import ./listening { FakeSpeaker, heard }
+import ./reading { player_part }
 
 with test_tabs, Speaker = FakeSpeaker {}
 
@@ -59,4 +60,53 @@ test "the playhead waits for slow headphones" with Speaker = FakeSpeaker { delay
   tab.click("Play")
   wait(530ms)
   expect tab.texts(css(".count.now")) == ["&"]
+}
+
+// With an empty pattern, the first step after the count-in is heard 1690 ms from the press.
+fn start_tapping() -> BrowserTab {
+  tab = open_at_150()
+  tab.click("Clear")
+  tab.click("Hear Tenant")
+  tab.click("Tap it in")
+  tab
+}
+
+test "taps are written on the nearest step, once the count-in is over" {
+  tab = start_tapping()
+  wait(900ms)
+  tab.click("Slap the edge")
+  expect tab.is_visible("Ready…")
+  wait(760ms)
+  tab.click("Thump the bass")  // This is 30 ms early for step 0.
+  wait(460ms)
+  tab.click("Slap the edge")  // This is 30 ms late for step 4.
+  wait(2740ms)
+  tab.click("Thump the bass")  // This is step 0 again, on the second time round.
+  expect player_part(tab) == "b---s" + "-".repeat(27)
+}
+
+test "taps allow for slow headphones" with Speaker = FakeSpeaker { delay: 200ms } {
+  tab = start_tapping()
+  wait(2090ms)
+  tab.click("Slap the edge")
+  expect player_part(tab) == "--s" + "-".repeat(29)
+}
+
+test "an early tap isn't played a second time by the loop" {
+  tab = open_tab("/")
+  tab.type("Tempo", "50")
+  tab.click("Tap it in")
+  wait(4760ms)
+  tab.click("Thump the bass")  // This is 130 ms early, so its step hasn't been sent yet.
+  wait(300ms)
+  expect heard().count(note => note.starts_with("bass")) == 1
+}
+
+test "nothing is written after the recording or the loop has been stopped" {
+  tab = start_tapping()
+  wait(2s)
+  for button in each(["Tap now"][..], ["Stop", "Play"][..]) { tab.click(button) }
+  wait(500ms)
+  tab.click("Thump the bass")
+  expect player_part(tab) == "-".repeat(32)
 }

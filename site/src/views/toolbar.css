@@ -3,6 +3,11 @@
 .group { gap: 0.35rem; }
 .play { min-width: 6.5rem; min-height: 2.6rem; font-size: 1.05rem; }
 
+.record { width: 7.2rem; min-height: 2.6rem; }
+.record[aria-pressed="true"] { background: #a82e14; color: white; }
+.lamp { width: 0.7rem; height: 0.7rem; border-radius: 50%; background: #ff6a45; }
+[aria-pressed="true"] .lamp { background: white; }
+
 .tempo { gap: 0.5rem; font-variant-numeric: tabular-nums; white-space: nowrap; }
 .tempo input { width: 6.5rem; }
 .tempo span { width: 3.6rem; }

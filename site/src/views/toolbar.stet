@@ -14,6 +14,7 @@ pub view Toolbar() {
         <Icon name={if transport.is_looping { icons.square } else { icons.play }}/>
         if transport.is_looping { "Stop" } else { "Play" }
       </button>
+      <RecordButton/>
     </div>
     <label class="tempo">
       <input
@@ -33,6 +34,24 @@ pub view Toolbar() {
     </div>
     <PatternTools/>
   </div>
+}
+
+view RecordButton() {
+  <button
+    class="record"
+    aria-pressed={transport.is_recording}
+    data-tip="Write by playing the drum, or the F and J keys"
+    on.click={transport.toggle_recording()}
+  >
+    <span class="lamp"></span>
+    if transport.is_counting_in {
+      "Ready…"
+    } else if transport.is_recording {
+      "Tap now"
+    } else {
+      "Tap it in"
+    }
+  </button>
 }
 
 view PatternTools() {
