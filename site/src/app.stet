@@ -1,5 +1,6 @@
 import widgets/toasts
 import widgets/tooltips
+import ./keys
 import ./sound/speaker { Speaker, WebAudio }
 import ./views/replies { Replies }
 import ./views/score { Score }
@@ -9,7 +10,7 @@ import ./views/toolbar { Toolbar }
 with Speaker = WebAudio {}
 
 view Page() {
-  <main class="dark">
+  <main class="dark" on.keydown={keys.press(event)}>
     <Stage/>
     <Toolbar/>
     <Score/>

@@ -30,6 +30,12 @@
 .pad:hover { background: rgb(255 244 214 / 0.25); }
 .pad:focus-visible { outline: 2px solid var(--ink); outline-offset: -3px; }
 
+kbd { border: 1px solid; background: none; color: inherit; font-size: 0.7em; font-style: normal; }
+
+@media (hover: none) {
+  kbd { display: none; }
+}
+
 .ring {
   fill: none;
   stroke: #fff6e0;

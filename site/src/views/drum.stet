@@ -23,19 +23,20 @@ pub view Drum() {
         <Splash hit={echo.hit} row={echo.id % 4}/>
       }
     </svg>
-    <Pad sound={:slap} title="Slap the edge"/>
-    <Pad sound={:bass} title="Thump the bass"/>
+    <Pad sound={:slap} title="Slap the edge" letter="J"/>
+    <Pad sound={:bass} title="Thump the bass" letter="F"/>
   </div>
 }
 
 // A drum sounds as the hand lands. A click with no count comes from a key or a screen reader.
-view Pad(sound: Sound, title: Str) {
+view Pad(sound: Sound, title: Str, letter: Str) {
   <button
     class="plain pad {sound.name}"
     on.pointerdown={if event.button == 0 { transport.strike(sound) }}
     on.click={if event.click_count == 0 { transport.strike(sound) }}
   >
     {title}
+    <kbd aria-hidden="true">{letter}</kbd>
   </button>
 }
 

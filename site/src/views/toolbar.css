@@ -13,3 +13,4 @@
 .tempo span { width: 3.6rem; }
 
 .hearing [aria-pressed="false"] { color: var(--muted-foreground); }
+.pattern-tools { margin-left: auto; }

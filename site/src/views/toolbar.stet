@@ -6,6 +6,7 @@ import ../music/pattern { Pattern }
 import ../music/tempo { fastest, slowest }
 import ../session
 import ../transport
+import ./help { Help }
 
 pub view Toolbar() {
   <div class="toolbar">
@@ -33,6 +34,7 @@ pub view Toolbar() {
       <SoundToggle title="Click" is_on={transport.has_click} on.toggle={transport.toggle_click()}/>
     </div>
     <PatternTools/>
+    <PageTools/>
   </div>
 }
 
@@ -79,6 +81,17 @@ view PatternTools() {
       <Icon name={icons.redo_2}/>
     </IconButton>
   </div>
+}
+
+view PageTools() {
+  var shows_help = false
+
+  <div class="group page-tools">
+    <IconButton title="How it works" on.click={@shows_help = true}>
+      <Icon name={icons.circle_question_mark}/>
+    </IconButton>
+  </div>
+  if @shows_help { <Help on.close={@shows_help = false}/> }
 }
 
 view IconButton(title: Str, children: view(), ...button) {

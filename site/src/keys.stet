@@ -1,0 +1,44 @@
+// The page's keyboard shortcuts.
+import widgets/shortcuts { Command }
+import ./session
+import ./transport
+
+pub type Shortcut = play | bass | slap | record | ask_again | undo | redo
+
+pub const commands: List<Command<Shortcut>> = [
+  Command { id: Shortcut.play, label: "Play or stop", keys: "space" },
+  Command { id: Shortcut.bass, label: "Thump the bass", keys: "f" },
+  Command { id: Shortcut.slap, label: "Slap the edge", keys: "j" },
+  Command { id: Shortcut.record, label: "Tap it in", keys: "r" },
+  Command { id: Shortcut.ask_again, label: "Ask again", keys: "a" },
+  Command { id: Shortcut.undo, label: "Undo", keys: "mod+z" },
+  Command { id: Shortcut.redo, label: "Redo", keys: "mod+shift+z" },
+]
+
+var listener = shortcuts.Listener()
+
+pub fn press(key: KeyEvent) {
+  if belongs_to_a_control(key) { return }
+  shortcut = @listener.press(key, commands) else return
+  if key.repeat and shortcut is not :undo | :redo { return }
+
+  match shortcut {
+    :play => transport.toggle_playing()
+    :bass => transport.strike(:bass)
+    :slap => transport.strike(:slap)
+    :record => transport.toggle_recording()
+    :ask_again => session.ask_again()
+    :undo => session.go_back()
+    :redo => session.go_forward()
+  }
+}
+
+// A menu keeps its keys, and Space presses an ordinary button. But after a click on the score or
+// the drum, Space should start the music and not undo that click, so those take only Enter.
+fn belongs_to_a_control(key: KeyEvent) -> Bool {
+  has_focus("[role=menu], [role=menuitem]") or (key.key == " " and has_focus("button:not(.plain)"))
+}
+
+fn has_focus(selector: Str) -> Bool {
+  Window.find(selector, "id").any(((_, is_focused)) => is_focused)
+}

@@ -1,0 +1,47 @@
+import widgets/dialog
+import widgets/shortcuts
+import ../keys
+
+pub view Help(on.close) {
+  <dialog.Dialog aria-label="How it works" class="help" on.close={on.close()}>
+    <header>
+      <h2>"How it works"</h2>
+      <button class="small" on.click={on.close()}>"Close"</button>
+    </header>
+    <div class="halves">
+      <div>
+        <h3>"Writing"</h3>
+        <p>
+          "Each beat has four steps, counted “1 e & a”. Click a step to write a "
+          <b>"bass"</b>
+          " thump or an edge "
+          <b>"slap"</b>
+          ", and again to rub it out. The mark above a stroke makes it an "
+          <b>"accent"</b>
+          ", which is played harder."
+        </p>
+        <h3>"Listening"</h3>
+        <p>
+          "The tenant hears your pattern as short "
+          <b>"figures"</b>
+          ", which are lettered under it. Follow a ribbon to see where an answer came from. A square tenant likes to come in on the beat, and a "
+          <b>"syncopated"</b>
+          " one between the beats."
+        </p>
+        <h3>"Practicing"</h3>
+        <p>"Turn off “You”, turn on “Click”, slow down, and play your part yourself."</p>
+      </div>
+      <div>
+        <h3>"The terms of the lease"</h3>
+        <ol>
+          <li>"No knocking on your accents."</li>
+          <li>"Every answer is one of your figures: quoted, shifted or shortened."</li>
+          <li>"No more knocks than the dial allows."</li>
+          <li>"Pinned replies stay put."</li>
+        </ol>
+        <h3>"Keys"</h3>
+        <shortcuts.Sheet commands={keys.commands}/>
+      </div>
+    </div>
+  </dialog.Dialog>
+}
