@@ -74,14 +74,14 @@ fn start_tapping() -> BrowserTab {
 test "taps are written on the nearest step, once the count-in is over" {
   tab = start_tapping()
   wait(900ms)
-  tab.click("Slap the edge")
+  tab.press("j")
   expect tab.is_visible("Ready…")
   wait(760ms)
-  tab.click("Thump the bass")  // This is 30 ms early for step 0.
+  tab.press("f")  // This is 30 ms early for step 0.
   wait(460ms)
   tab.click("Slap the edge")  // This is 30 ms late for step 4.
   wait(2740ms)
-  tab.click("Thump the bass")  // This is step 0 again, on the second time round.
+  tab.press("f")  // This is step 0 again, on the second time round.
   expect player_part(tab) == "b---s" + "-".repeat(27)
 }
 
@@ -97,7 +97,7 @@ test "an early tap isn't played a second time by the loop" {
   tab.type("Tempo", "50")
   tab.click("Tap it in")
   wait(4760ms)
-  tab.click("Thump the bass")  // This is 130 ms early, so its step hasn't been sent yet.
+  tab.press("f")  // This is 130 ms early, so its step hasn't been sent yet.
   wait(300ms)
   expect heard().count(note => note.starts_with("bass")) == 1
 }
@@ -105,8 +105,8 @@ test "an early tap isn't played a second time by the loop" {
 test "nothing is written after the recording or the loop has been stopped" {
   tab = start_tapping()
   wait(2s)
-  for button in each(["Tap now"][..], ["Stop", "Play"][..]) { tab.click(button) }
+  for button in each(["Tap now"][..], ["Stop", "Play"][..]) { tab.press_in(button, "enter") }
   wait(500ms)
-  tab.click("Thump the bass")
+  tab.press("f")
   expect player_part(tab) == "-".repeat(32)
 }

@@ -1,5 +1,5 @@
 .drum { position: relative; container-type: inline-size; user-select: none; }
-.drum > svg { display: block; width: 100%; overflow: visible; }
+.drum > svg { display: block; width: 100%; overflow: visible; will-change: transform; }
 
 .rug { fill: #53231d; }
 .rug-stitch { fill: none; stroke: #b5703c; stroke-width: 1.5; stroke-dasharray: 5 5; opacity: 0.6; }

@@ -51,7 +51,7 @@
 .bar :global(.note.slap) { border-radius: 18%; transform: rotate(45deg) scale(0.78); }
 .bar :global(.note.accented) { scale: 1.22; }
 
-.overlay { position: absolute; inset: 0; display: grid; pointer-events: none; }
+.overlay { position: absolute; inset: 0; display: grid; pointer-events: none; will-change: transform; }
 
 .playhead {
   border-radius: 4px;
