@@ -1,6 +1,7 @@
 // The duet that's being worked on, and the changes that the player can make to it.
 import extra/undo
 import widgets/toasts
+import ./keeping
 import ./music/duet { Conflict, Duet }
 import ./music/figures { find_open_spaces }
 import ./music/grooves { Groove }
@@ -8,29 +9,53 @@ import ./music/hits { knocks_of }
 import ./music/labels { Labels }
 import ./music/mood { Mood, Syncopation, Talkativeness }
 import ./music/pattern { Pattern, Sound, Step, Stroke, stroke_of }
+import ./music/piece { Piece }
 import ./music/reply { Reply, count_knocks }
 import ./music/tempo { Tempo }
 
-type Dial = talkativeness | syncopation
+type Dial = talkativeness | syncopation | tempo
 
 // With this whim, the first thing that a visitor hears is a clear call and response.
-pub var current = Duet(Groove.anyone_home.pattern(), Mood { whim: 8 })
-pub var tempo: Tempo = 88
+fn first_piece() -> Piece {
+  Piece { duet: Duet(Groove.anyone_home.pattern(), Mood { whim: 8 }), tempo: 88 }
+}
+
+pub var piece: Piece = keeping.saved else first_piece()
 
 // The pins that have just made the page refuse an edit.
 pub var in_the_way: List<Reply> = []
 
-var history = undo.History<Duet>.new()
+var history = undo.History<Piece>.new()
 
 // The dial that made the latest change, if one did.
 var turning: Dial? = none
 
+pub live current = @piece.duet
+pub live tempo = @piece.tempo
 pub live can_undo = @history.can_undo()
 pub live can_redo = @history.can_redo()
 pub live knocks = knocks_of(@current)
 pub live pinned_knock_count = count_knocks(@current.pins())
 pub live labels = Labels.of(@current)
 pub live open_spaces = find_open_spaces(@current.pattern)
+
+// Opens what a link holds, or else what another tab has saved. It isn't saved until it's changed.
+task follow_outside_changes {
+  restart on keeping.has_link, keeping.linked, keeping.saved
+
+  if keeping.has_link and keeping.linked is none {
+    toasts.show("That link is damaged, so its duet couldn't be opened.", kind: :error)
+    keeping.drop_link()
+    return
+  }
+
+  found = if keeping.has_link { keeping.linked } else { keeping.saved }
+  if found is some(outside) and outside != @piece {
+    @history.record(@piece)
+    @piece = outside
+    end_gestures()
+  }
+}
 
 // Writes the sound on a step, or rubs it out if it's already there.
 pub fn toggle_sound(step: Step, sound: Sound) {
@@ -74,14 +99,16 @@ pub fn toggle_pin(reply: Reply) {
   change_to(next)
 }
 
-pub fn set_tempo(beats_a_minute: Tempo) { @tempo = beats_a_minute }
+pub fn set_tempo(beats_a_minute: Tempo) {
+  commit(Piece { duet: @current, tempo: beats_a_minute }, :tempo)
+}
 
 pub fn go_back() {
-  if @history.undo(edit @current) { settle() }
+  if @history.undo(edit @piece) { settle() }
 }
 
 pub fn go_forward() {
-  if @history.redo(edit @current) { settle() }
+  if @history.redo(edit @piece) { settle() }
 }
 
 fn write(step: Step, stroke: Stroke) { set_pattern(@current.pattern.with_stroke(step, stroke)) }
@@ -117,15 +144,23 @@ table explain(conflict: Conflict) -> Str {
   :too_few_knocks  => "That would leave too few knocks for the pinned replies."
 }
 
+fn change_to(take duet: Duet, dial: Dial? = none) { commit(Piece { duet, tempo: @tempo }, dial) }
+
 // A run of changes by one dial is a single step to undo.
-fn change_to(take next: Duet, dial: Dial? = none) {
-  if dial is none or dial != @turning { @history.record(@current) }
-  @current = next
-  settle(dial: dial)
+fn commit(take next: Piece, dial: Dial?) {
+  if dial is none or dial != @turning { @history.record(@piece) }
+  @piece = next
+  settle()
+  @turning = dial
 }
 
-fn settle(dial: Dial? = none) {
-  @turning = dial
+fn settle() {
+  keeping.save(@piece)
+  end_gestures()
+}
+
+fn end_gestures() {
+  @turning = none
   @in_the_way = []
   offer_to_unpin.stop()
 }

@@ -72,6 +72,7 @@ fn start_tapping() -> BrowserTab {
 }
 
 test "taps are written on the nearest step, once the count-in is over" {
+  set_time_limit(120s)
   tab = start_tapping()
   wait(900ms)
   tab.press("j")

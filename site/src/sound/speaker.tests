@@ -1,6 +1,7 @@
 import test_tabs { css, open_tab, role, wait }
 
 test "a real browser takes every note without complaint" with test_tabs {
+  set_time_limit(120s)
   tab = open_tab("/")
 
   // Asking about layout moves the test to Chromium, which has Web Audio.

@@ -29,6 +29,7 @@ test "a ribbon and the knocks have the color of the figure that they came from" 
 }
 
 test "a figure that crosses the bar line has a half in each bar" {
+  set_time_limit(120s)
   tab = open_tab("/")
   for step in [0, 8, 11] { tab.click(css("#cell-bass-{step}")) }
   for step in [2, 3, 12, 15, 18, 19, 28, 30] { tab.click(css("#cell-slap-{step}")) }

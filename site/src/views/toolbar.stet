@@ -1,5 +1,6 @@
 import icons { Icon }
 import widgets/menus
+import ../keeping
 import ../music/grooves { Groove }
 import ../music/hits { Drummer }
 import ../music/pattern { Pattern }
@@ -87,6 +88,9 @@ view PageTools() {
   var shows_help = false
 
   <div class="group page-tools">
+    <IconButton title="Copy a link" on.click={keeping.copy_link(session.piece)}>
+      <Icon name={icons.link}/>
+    </IconButton>
     <IconButton title="How it works" on.click={@shows_help = true}>
       <Icon name={icons.circle_question_mark}/>
     </IconButton>
