@@ -2,10 +2,11 @@ import icons { Icon }
 import widgets/menus
 import ../keeping
 import ../music/grooves { Groove }
-import ../music/hits { Drummer }
+import ../music/hits { Drummer, strokes_of }
 import ../music/pattern { Pattern }
 import ../music/tempo { fastest, slowest }
 import ../session
+import ../sound/wav { wav_of }
 import ../transport
 import ./help { Help }
 
@@ -91,11 +92,23 @@ view PageTools() {
     <IconButton title="Copy a link" on.click={keeping.copy_link(session.piece)}>
       <Icon name={icons.link}/>
     </IconButton>
+    <IconButton
+      title="Download the loop"
+      disabled={session.current.pattern.is_silent()}
+      on.click={download_loop()}
+    >
+      <Icon name={icons.download}/>
+    </IconButton>
     <IconButton title="How it works" on.click={@shows_help = true}>
       <Icon name={icons.circle_question_mark}/>
     </IconButton>
   </div>
   if @shows_help { <Help on.close={@shows_help = false}/> }
+}
+
+fn download_loop() {
+  wav = wav_of(strokes_of(session.current.pattern) + session.knocks, session.tempo)
+  Files.download(Files.from_bytes("box-drum-{session.tempo}bpm.wav", "audio/wav", wav))
 }
 
 view IconButton(title: Str, children: view(), ...button) {
