@@ -50,16 +50,27 @@ pub fn toggle_click() { @has_click = not @has_click }
 
 // Plays the drum now, by hand. While recording, that also writes the stroke on the nearest step.
 pub fn strike(sound: Sound) {
-  hit = Hit { drummer: :player, step: @playhead else 0, sound, is_accented: true }
-  Speaker.wake()
-  Speaker.play(note_for(hit), page_time())
-  echoes.show(hit)
+  play_now(Hit { drummer: :player, step: @playhead else 0, sound, is_accented: true })
   if not @is_recording { return }
 
   position = @last_sent.position + steps_in(page_time() - @last_sent.heard_at, session.tempo)
   if position < 0 { return }
   @last_tapped = position
   session.tap_in(position % step_count, sound)
+}
+
+// Sounds a stroke that has just been written, unless that would trample on music that's playing.
+pub fn preview(step: Step) {
+  if @mode != :stopped { return }
+  for hit in strokes_of(session.current.pattern) {
+    if hit.step == step { play_now(hit) }
+  }
+}
+
+fn play_now(hit: Hit) {
+  Speaker.wake()
+  Speaker.play(note_for(hit), page_time())
+  echoes.show(hit)
 }
 
 fn switch_to(next: Mode, records: Bool = false) {

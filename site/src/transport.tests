@@ -36,6 +36,12 @@ test "Stop silences it, and Play starts again from the top" {
   expect heard().size == 5 and tab.texts(css(".first .count.now")) == ["1"]
 }
 
+test "in silence, a stroke sounds as it's written, and not as it's rubbed out" {
+  tab = open_tab("/")
+  for lane in ["Slap", "Accent", "Slap"] { tab.press_in("{lane} on bar 1, beat 2", "enter") }
+  expect heard().map(note => "{note.cut(' ').0}") == ["slap", "slap!"]
+}
+
 test "an edit is heard while it plays" {
   tab = open_at_150()
   tab.click("Hear Tenant")

@@ -65,11 +65,14 @@ view Cell(lane: Lane, step: Step) {
   live is_idle = lane == :accent and @stroke == :rest
 
   fn toggle() {
+    was_on = @is_on
     if lane.sound is some(sound) {
       session.toggle_sound(step, sound)
     } else if not @is_idle {
       session.toggle_accent(step)
     }
+
+    if @is_on and not was_on { transport.preview(step) }
   }
 
   <button
