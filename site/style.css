@@ -9,6 +9,11 @@
   --inside: #120c09;
   --lamp: #ffd489;
   --cream: #f8ead2;
+  --secondary: #3d2a1f;
+  --muted: #33231b;
+  --accent: #4a3425;
+  --card: #2a1d17;
+  --popover: #2a1d17;
 }
 
 html { background: #1e1512; }
@@ -22,6 +27,15 @@ main {
   margin-inline: auto;
   padding: 0.75rem clamp(0.6rem, 2.5vw, 2rem) 3rem;
   background: none;
+}
+
+h2, h3 { font-family: var(--font-heading); }
+
+.toasts {
+  --toasts-inset: auto 0 0.5rem 0;
+  width: min(40rem, 100vw - 1rem);
+  max-width: none;
+  margin-inline: auto;
 }
 
 /* Each figure has a color, which its answers share. */

@@ -5,7 +5,7 @@ import ./labels { Labels }
 
 pub fn remark_on(duet: Duet, labels: Labels) -> Text {
   if duet.pattern.is_silent() {
-    return "It's very quiet out there. Play me anything, and I'll borrow it."
+    return "It's very quiet out there. Write me anything, and I'll borrow it."
   }
 
   if duet.mood.talkativeness == 0 { return "Nobody's home. (Turn the dial, and I might be.)" }

@@ -1,3 +1,5 @@
+/* If one bar's figures need a second row, the other bar's make room too. */
+.brackets { display: grid; grid-template: 1fr auto auto / minmax(0, 1fr); }
 .figures { grid-auto-flow: dense; min-height: 1.6rem; padding-top: 0.25rem; row-gap: 2px; }
 .answers { height: 1.9rem; }
 
@@ -51,7 +53,7 @@
   .pin { display: none; }
 }
 
-.ribbons { display: block; width: 100%; height: 3.4rem; }
+.ribbons { display: block; width: 100%; height: 4.2rem; }
 
 .ribbon {
   fill: var(--figure);
@@ -64,6 +66,9 @@
 }
 
 .ribbon.lit { fill-opacity: 0.55; }
+
+/* Where ribbons cross, pointing at an answer picks out its own. */
+:global(.score:has(.answer:hover)) .ribbon:not(.lit) { opacity: 0.25; }
 
 @keyframes appear {
   from { opacity: 0; }

@@ -36,3 +36,10 @@ test "a figure that crosses the bar line has a half in each bar" {
   expect spans(tab, ".figure.runs-on") == ["15-15"]
   expect spans(tab, ".figure.runs-in") == ["16-16"]
 }
+
+test "the bars stay level when a pin's figure needs a second row of brackets" {
+  tab = open_tab("/#b-ss------------b-ss------------.90.2.5.0.p0_3_4_7_0")
+  expect spans(tab, ".figure") == ["0-3", "0-2", "16-19"]
+  expect tab.bounding_box(css(".first .tenant-part")).y
+    == tab.bounding_box(css(".second .tenant-part")).y
+}

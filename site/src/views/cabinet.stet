@@ -42,7 +42,7 @@ view FrontDoor() {
 
 view Stovepipe() {
   <path class="pipe" d="M 316 64 h 12 q 8 0 8 -8 V 38"/>
-  <path class="cowl" d="M 326 39 l 10 -8 l 10 8 Z"/>
+  <path class="cowl" d="M 329 40 v -6 h 14 v 6 Z"/>
   for puff in 0..3 {
     <circle class="smoke" cx="338" cy="26" r="4" style.animation-delay="{-1500 * puff}ms"/>
   }

@@ -24,6 +24,9 @@
   cursor: ew-resize;
 }
 
+/* On an iPhone a slider moves only by its thumb, so that's as tall as the needle. */
+.face input::-webkit-slider-thumb { appearance: none; width: 2rem; height: 6rem; margin-top: -3rem; }
+
 .plate { fill: #f3e2bf; stroke: #a9772f; stroke-width: 5; stroke-linejoin: round; }
 .face:hover .plate { fill: #fff2d6; }
 .notch { stroke: #c2a877; stroke-width: 2.5; stroke-linecap: round; }
@@ -34,3 +37,8 @@
 
 .ends { display: flex; justify-content: space-between; font-size: 0.82rem; font-weight: 600; }
 .reading { color: var(--lamp); font: italic 1.05rem/1.5 var(--font-heading); }
+
+/* On a phone the dials go below the score, so that Play is on the first screen. */
+@media (width < 640px) {
+  .dials { order: 1; margin-top: 0.5rem; }
+}

@@ -1,4 +1,4 @@
-.replies { margin-top: 0.6rem; }
+.replies { order: 2; margin-top: 0.6rem; }
 h2 { margin: 0; color: var(--cream); font-size: 1.5rem; }
 p { margin: 0.2rem 0 0; color: #c4b096; }
 

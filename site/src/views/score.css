@@ -11,7 +11,7 @@
   user-select: none;
 }
 
-.bar { position: relative; }
+.bar { position: relative; display: grid; grid-template: auto 1fr auto / minmax(0, 1fr); }
 .bar > :global(*) { padding-left: var(--gutter); }
 
 /* Every row of a bar lies on the same sixteen columns. */

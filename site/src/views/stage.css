@@ -35,5 +35,7 @@ figcaption { color: var(--accent-ink); text-align: right; }
 }
 
 @media (width < 640px) {
-  .stage { grid-template-columns: minmax(0, 22rem); justify-content: center; }
+  .stage { display: contents; }
+  .stage > :global(.drum) { justify-self: center; width: min(21rem, 100%); }
+  .slip { height: 5.4rem; font-size: 0.95rem; }
 }

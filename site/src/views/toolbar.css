@@ -5,7 +5,7 @@
 
 .record { width: 7.2rem; min-height: 2.6rem; }
 .record[aria-pressed="true"] { background: #a82e14; color: white; }
-.lamp { width: 0.7rem; height: 0.7rem; border-radius: 50%; background: #ff6a45; }
+.lamp { flex: none; width: 0.7rem; height: 0.7rem; border-radius: 50%; background: #ff6a45; }
 [aria-pressed="true"] .lamp { background: white; }
 
 .tempo { gap: 0.5rem; font-variant-numeric: tabular-nums; white-space: nowrap; }
@@ -14,3 +14,13 @@
 
 .hearing [aria-pressed="false"] { color: var(--muted-foreground); }
 .pattern-tools { margin-left: auto; }
+
+@media (width < 640px) {
+  .toolbar { justify-content: center; gap: 0.5rem 0.4rem; }
+  .group:first-child { flex-basis: 100%; }
+  .play, .record, .tempo { flex: 1; }
+  .tempo input { flex: 1; width: 3.5rem; }
+  .hearing { gap: 0.2rem; }
+  .pattern-tools { margin: 0 auto 0 0; }
+  .pattern-tools, .page-tools { gap: 0; }
+}
