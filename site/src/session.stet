@@ -17,7 +17,7 @@ type Dial = talkativeness | syncopation | tempo
 
 // With this whim, the first thing that a visitor hears is a clear call and response.
 fn first_piece() -> Piece {
-  Piece { duet: Duet(Groove.anyone_home.pattern(), Mood { whim: 8 }), tempo: 88 }
+  Piece { duet: Duet(Groove.anyone_home.pattern(), Mood { whim: 73 }), tempo: 88 }
 }
 
 pub var piece: Piece = keeping.saved else first_piece()

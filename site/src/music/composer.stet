@@ -10,6 +10,7 @@ import ./reply { Reply, count_knocks }
 // These add to a reply's appeal.
 const per_knock = 10
 const whole_figure = 28
+const exact_quote = 9
 const recurring_figure = 12
 const in_open_space = 10
 const greatest_whim = 36
@@ -89,11 +90,13 @@ fn doubled_strokes(answer: Phrase, pattern: Pattern) -> Int {
   answer.stroke_steps().count(step => not pattern.is_rest(step))
 }
 
-// How much a reply says, and how easy it is to recognize.
+// How much a reply says, and how easy it is to recognize. Three steps in four would shift a figure,
+// so without some help, a plain quote would be rare.
 fn substance(reply: Reply, figure: Figure) -> Int {
   var appeal = per_knock * reply.knock_count()
   if reply.knock_count() == 1 { appeal -= lone_knock }
   if reply.treatment() != :shortened { appeal += whole_figure }
+  if reply.treatment() == :quoted { appeal += exact_quote }
   if figure.places.size > 1 { appeal += recurring_figure }
   appeal
 }
