@@ -9,6 +9,9 @@
   --inside: #120c09;
   --lamp: #ffd489;
   --cream: #f8ead2;
+}
+
+main.dark {
   --secondary: #3d2a1f;
   --muted: #33231b;
   --accent: #4a3425;
