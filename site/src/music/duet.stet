@@ -26,6 +26,19 @@ pub type Duet {
     }
   }
 
+// This says what borrowing means to a listener, without the helpers that the checks use. Step for
+// step, an answer repeats a stretch of the pattern at one end of its figure.
+pub proof fn answers_repeat_the_pattern(duet: Duet) {
+  claim every reply in duet.replies {
+    from = reply.borrowed_start()
+    to = from + reply.answer.sounds.size
+    reply.source.start <= from
+      and to <= reply.source.end()
+      and (from == reply.source.start or to == reply.source.end())
+      and every i, sound in reply.answer.sounds { duet.pattern.strokes[from + i].sound == sound }
+  }
+}
+
 // A change is refused if a pinned reply could stay put only by breaking another rule.
 pub type Conflict = accent_on_knock | figure_lost | too_few_knocks
 

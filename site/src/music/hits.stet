@@ -58,6 +58,14 @@ pub fn knocks_of(duet: Duet) -> List<Hit> {
     duet.pattern.strokes[knock.step] is not :hard_bass | :hard_slap
   }
 
+  claim every knock in result {
+    any reply in duet.replies {
+      knock.sound != :rest and reply.answer.sound_at(knock.step) == knock.sound
+    }
+  }
+
+  claim result.size == count_knocks(duet.replies)
+
   var knocks = List<Hit>()
   for done, reply in duet.replies {
     invariant knocks.size == count_knocks(duet.replies[..done])
