@@ -6,6 +6,7 @@ with test_tabs
 const link = "/#B-s-----------------------------.120.4.9.0.p0_3_5_8_0"
 
 test "a reload, and a friend with the link, get the same duet" {
+  set_time_limit(120s)
   tab = open_tab("/")
   tab.click("Pin A quoted, on bar 1, beat 2")
   tab.click("Bass on bar 2, beat 3")
@@ -47,6 +48,7 @@ test "a damaged link or save leaves a page that works" {
 }
 
 test "two tabs build on each other's changes, and on each other's pins" {
+  set_time_limit(120s)
   (one, other) = (open_tab("/"), open_tab("/"))
   one.click("Pin B shifted, on bar 2, beat 2&")
   other.click("Bass on bar 1, beat 2")

@@ -1,4 +1,4 @@
-import test_tabs { BrowserTab, css, open_tab }
+import test_tabs { BrowserTab, css, open_tab, wait }
 import ../reading { first_answer, tenant_part }
 
 with test_tabs
@@ -42,4 +42,20 @@ test "the bars stay level when a pin's figure needs a second row of brackets" {
   expect spans(tab, ".figure") == ["0-3", "0-2", "16-19"]
   expect tab.bounding_box(css(".first .tenant-part")).y
     == tab.bounding_box(css(".second .tenant-part")).y
+}
+
+test "a shortened answer's ribbon leaves from just the strokes that it borrows" {
+  tab = open_tab("/#b-ss------------b-ss------------.90.2.5.0.0_4_9_11_2")
+  expect tab.texts(css(".reply h3")) == ["A shortened"]
+  expect tab.attribute(css(".first .ribbon"), "d") == "M 2 0 C 2 6 9 4 9 10 h 2 C 11 4 4 6 4 0"
+}
+
+test "the stripes and the playhead line up with their steps" {
+  set_time_limit(120s)
+  tab = open_tab("/")
+  expect spans(tab, ".lane:first-child .barred") == ["0-0", "8-8", "12-12", "16-16", "28-28"]
+  tab.type("Tempo", "150")
+  tab.click("Play")
+  wait(1840ms)
+  expect spans(tab, ".playhead") == ["17-17"]
 }
