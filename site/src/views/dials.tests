@@ -1,4 +1,4 @@
-import test_tabs { BrowserTab, css, open_tab }
+import test_tabs { BrowserTab, css, open_tab, wait }
 import ../reading { first_answer, first_pattern, player_part, tenant_part }
 
 with test_tabs
@@ -55,4 +55,14 @@ test "Ask again says so if there's no other answer" {
   tab.type("Talkativeness", "0")
   tab.click("Ask again")
   expect tab.has_text(css(".toast"), "can't think of another answer")
+}
+
+test "a needle points to the end that it's turned to" {
+  tab = open_tab("/")
+  tab.type("Talkativeness", "0")
+  tab.type("Syncopation", "10")
+  wait(1s)
+  (needles, hubs) = (tab.bounding_boxes(css(".needle")), tab.bounding_boxes(css(".hub")))
+  expect needles[0].x < hubs[0].x - 40.0
+  expect needles[1].x + needles[1].width > hubs[1].x + hubs[1].width + 40.0
 }
