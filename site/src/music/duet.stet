@@ -39,6 +39,15 @@ pub proof fn answers_repeat_the_pattern(duet: Duet) {
   }
 }
 
+// What's borrowed is a figure: one to four of the pattern's strokes, within seven steps. These are
+// README.md's numbers, written out so that a change to the code's limits can't move them.
+pub proof fn sources_are_figures(duet: Duet) {
+  claim every reply in duet.replies {
+    played = duet.pattern.strokes[reply.source.start..reply.source.end()]
+    played.size <= 7 and 1 <= played.count(stroke => stroke != :rest) <= 4
+  }
+}
+
 // A change is refused if a pinned reply could stay put only by breaking another rule.
 pub type Conflict = accent_on_knock | figure_lost | too_few_knocks
 

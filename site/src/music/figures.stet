@@ -1,10 +1,8 @@
 // What the tenant hears in a pattern: the figures that it's made of, and the spaces that it leaves.
 import ./pattern { Pattern, Sound, Step, step_count, steps_per_beat }
-import ./phrase { Phrase }
+import ./phrase { Phrase, most_figure_steps }
 
-// A longer figure is too much for a beginner to recognize when it comes back.
-const most_strokes = 4
-const most_steps = 7
+// The tenant doesn't hear strokes as one figure if they're further apart than this.
 const most_rests_in_a_row = 3
 
 const shortest_open_space = 3
@@ -43,11 +41,9 @@ pub fn find_open_spaces(pattern: Pattern) -> List<OpenSpace> {
 fn runs_of_strokes(pattern: Pattern) -> List<Phrase> {
   var runs = List<Phrase>()
   for start in 0..step_count {
-    for length in 1..=most_steps {
+    for length in 1..=most_figure_steps {
       run = Phrase.cut_from(pattern, start, start + length) else continue
-      if run.stroke_count() <= most_strokes and longest_rest(run.sounds) <= most_rests_in_a_row {
-        runs.push(run)
-      }
+      if run.is_figure() and longest_rest(run.sounds) <= most_rests_in_a_row { runs.push(run) }
     }
   }
 

@@ -20,6 +20,13 @@ test "strokes that don't recur make figures of their own, in the order they're p
   expect figures_in("ssb- ---- b-s- ---- b-s- ---- ---b") == ["ssb@0", "b-s@8 b-s@16", "b@27"]
 }
 
+test "a figure ends after four strokes, seven steps or three rests" {
+  expect figures_in("b-s-s-s") == ["b-s-s-s@0"]
+  expect figures_in("bbssb").size == 2
+  expect figures_in("b-s-s--s").size == 2
+  expect figures_in("b----s") == ["b@0", "s@5"]
+}
+
 test "every stroke is in exactly one figure, which the pattern really plays" (pattern: Pattern) {
   places = find_figures(pattern).flat_map(figure => figure.places)
   expect places.all(place => place.is_played_in(pattern))

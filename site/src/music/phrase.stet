@@ -2,6 +2,10 @@
 // one, and so is each of the tenant's answers.
 import ./pattern { Pattern, Sound, Step, step_count }
 
+// A longer figure is too much for a beginner to recognize when it comes back.
+const most_figure_strokes = 4
+pub const most_figure_steps = 7
+
 // It has a sound for each step that it covers, and neither begins nor ends with a rest.
 pub data Phrase { start: Step, sounds: List<Sound> }
   where 1 <= sounds.size <= step_count - start
@@ -37,6 +41,10 @@ pub fn Phrase.sound_at(self, step: Int) -> Sound {
 }
 
 pub fn Phrase.stroke_count(self) -> Size { @sounds.count(sound => sound != :rest) }
+
+pub fn Phrase.is_figure(self) -> Bool {
+  @stroke_count() <= most_figure_strokes and @sounds.size <= most_figure_steps
+}
 
 pub fn Phrase.stroke_steps(self) -> List<Step> {
   var steps = List<Step>()

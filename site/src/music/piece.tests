@@ -24,6 +24,18 @@ test "a code that breaks a rule is refused" {
     is none
 }
 
+test "a code's figure has at most four strokes, within seven steps" {
+  eight_in_fifteen = "b-s-b-s-b-s-b-s-----------------.88.8.5.0.0_15_16_31_0"
+  five_in_five = "bsbsb---------------------------.88.8.5.0.0_5_16_21_0"
+  four_in_eight = "b-s-b--s------------------------.88.8.5.0.0_8_16_24_0"
+  shortened_from_five = "bsbsb---------------------------.88.8.5.0.p0_5_16_18_0"
+  expect Piece.parse(each(eight_in_fifteen, five_in_five, four_in_eight, shortened_from_five))
+    is none
+
+  four_in_seven = "b-s-b-s-b-s-b-s-----------------.88.8.5.0.0_7_16_23_0"
+  expect Piece.parse(four_in_seven)?.code() == four_in_seven
+}
+
 test "a damaged code is refused" {
   fields = each(
     "",

@@ -3,7 +3,7 @@ import ./pattern { Sound, steps_per_beat }
 import ./phrase { Phrase }
 
 pub data Reply { source: Phrase, answer: Phrase, is_pinned: Bool = false }
-  where is_borrowed(answer.sounds, source.sounds)
+  where source.is_figure() and is_borrowed(answer.sounds, source.sounds)
 
 pub table Treatment | meaning: Str {
   quoted            | "All of it, on the same part of the beat."
@@ -17,9 +17,9 @@ pub fn is_borrowed(answer: [Sound], figure: [Sound]) -> Bool {
     and (answer == figure[..answer.size] or answer == figure[figure.size - answer.size..])
 }
 
-// Gives none if the answer isn't borrowed from the source.
+// Gives none if the source is too long to be a figure, or the answer isn't borrowed from it.
 pub fn Reply.between(source: Phrase, answer: Phrase, is_pinned: Bool = false) -> Reply? {
-  if not is_borrowed(answer.sounds, source.sounds) { return none }
+  if not source.is_figure() or not is_borrowed(answer.sounds, source.sounds) { return none }
   Reply { source, answer, is_pinned }
 }
 
