@@ -20,7 +20,37 @@ table word_for(drummer: Drummer, sound: Sound) -> Str {
   :tenant | _     => "tik"
 }
 
+spec fn has_no_step_twice(hits: [Hit]) -> Bool {
+  every later in 0..hits.size {
+    every earlier in 0..later { hits[earlier].step != hits[later].step }
+  }
+}
+
+spec fn stroke_on(step: Step, pattern: Pattern) -> Hit {
+  stroke = pattern.strokes[step]
+  Hit { drummer: :player, step, sound: stroke.sound, is_accented: stroke.is_accented }
+}
+
+// The tenant accents the first knock of each reply.
+spec fn knock_on(step: Step, answer: Phrase) -> Hit {
+  Hit { drummer: :tenant, step, sound: answer.sound_at(step), is_accented: step == answer.start }
+}
+
+// Whether every knock of the answer is among the hits, on its step and with its sound and accent.
+spec fn is_heard_in(answer: Phrase, hits: [Hit]) -> Bool {
+  every step in 0..step_count {
+    if answer.sound_at(step) != :rest { hits.has(knock_on(step, answer)) }
+  }
+}
+
 pub fn strokes_of(pattern: Pattern) -> List<Hit> {
+  claim every step in 0..step_count {
+    if pattern.strokes[step] != :rest { result.has(stroke_on(step, pattern)) }
+  }
+
+  claim every hit in result { hit.sound != :rest and hit == stroke_on(hit.step, pattern) }
+  claim has_no_step_twice(result)
+
   var strokes = List<Hit>()
   for step in 0..step_count {
     if pattern.is_rest(step) { continue }
@@ -35,11 +65,12 @@ pub fn strokes_in(figure: Phrase, pattern: Pattern) -> List<Hit> {
   strokes_of(pattern).filter(stroke => figure.covers(stroke.step))
 }
 
-// The tenant accents the first knock of each reply.
 pub fn knocks_in(reply: Reply) -> List<Hit> {
   claim result.size == reply.knock_count()
+  claim is_heard_in(reply.answer, result)
+  claim has_no_step_twice(result)
   claim every knock in result {
-    knock.sound != :rest and knock.sound == reply.answer.sound_at(knock.step)
+    knock.sound != :rest and knock == knock_on(knock.step, reply.answer)
   }
 
   var knocks = List<Hit>()
@@ -58,9 +89,12 @@ pub fn knocks_of(duet: Duet) -> List<Hit> {
     duet.pattern.strokes[knock.step] is not :hard_bass | :hard_slap
   }
 
+  // Each knock of each reply is there just once, and nothing else is.
+  claim every reply in duet.replies { is_heard_in(reply.answer, result) }
+  claim has_no_step_twice(result)
   claim every knock in result {
     any reply in duet.replies {
-      knock.sound != :rest and reply.answer.sound_at(knock.step) == knock.sound
+      knock.sound != :rest and knock == knock_on(knock.step, reply.answer)
     }
   }
 
@@ -74,4 +108,15 @@ pub fn knocks_of(duet: Duet) -> List<Hit> {
   }
 
   knocks
+}
+
+// Adapting and asking again each claim to keep the pins. This is what that means to a listener.
+pub proof fn kept_pins_are_heard(duet: Duet, pin: Reply) {
+  claim if duet.keeps(pin) {
+    every i, sound in pin.answer.sounds {
+      if sound != :rest {
+        any knock in knocks_of(duet) { knock.step == pin.answer.start + i and knock.sound == sound }
+      }
+    }
+  }
 }
