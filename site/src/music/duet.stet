@@ -52,7 +52,7 @@ pub proof fn sources_are_figures(duet: Duet) {
 pub type Conflict = accent_on_knock | figure_lost | too_few_knocks
 
 pub fn Duet.new(pattern: Pattern, mood: Mood) -> Duet {
-  claim result.pattern == pattern and result.mood == mood
+  claim result.pattern == pattern and result.mood == mood and result.pins().is_empty()
 
   var duet = Duet.unanswered(pattern, mood)
   duet.fill_gaps()
@@ -92,6 +92,22 @@ pub fn Duet.adapted_to(self, pattern: Pattern, mood: Mood) -> Duet {
     }
   }
 
+  // Nothing is pinned that the player didn't pin.
+  claim if succeeds {
+    every reply in result.replies {
+      if reply.is_pinned { @keeps(reply) }
+    }
+  }
+
+  // A pin's bracket moves only if its figure has gone from that place.
+  claim if succeeds {
+    every reply in @replies {
+      if reply.is_pinned and reply.source.is_played_in(pattern) { result.replies.has(reply) }
+    }
+  }
+
+  claim if succeeds and pattern == @pattern { result.pins() == @pins() }
+
   claim if fails {
     any reply in @replies { reply.is_pinned }
   }
@@ -118,8 +134,10 @@ pub fn Duet.pins_against(self, pattern: Pattern) -> List<Reply> {
 // Gives a different answer with the same dials and pins, or none if the tenant can't think of one.
 pub fn Duet.second_thought(self) -> Duet? {
   claim if result is some(next) {
-    next.pattern == @pattern and next.mood.talkativeness == @mood.talkativeness
+    next.pattern == @pattern and next.mood == Mood { ..@mood, whim: next.mood.whim }
   }
+
+  claim if result is some(next) { next.pins() == @pins() }
 
   claim if result is some(next) {
     every reply in @replies {
@@ -158,8 +176,12 @@ pub fn Duet.set_pinned(edit self, start: Step, is_pinned: Bool) {
 fn Duet.fill_gaps(edit self) {
   claim @pattern == old @pattern and @mood == old @mood
   claim every reply in old @replies { @replies.has(reply) }
+  claim @pins() == old @pins()
 
-  for reply in composer.propose(@pattern, @mood, @replies) { _ = @admit(reply) }
+  for reply in composer.propose(@pattern, @mood, @replies) {
+    // Only the player pins a reply, whatever the composer proposes.
+    _ = @admit(Reply { ..reply, is_pinned: false })
+  }
 }
 
 // Looks for a figure where it was, and then anywhere else in the pattern.
@@ -167,6 +189,8 @@ fn find_again(figure: Phrase, pattern: Pattern) -> Phrase? {
   claim if result is some(found) {
     found.sounds == figure.sounds and found.is_played_in(pattern)
   }
+
+  claim if figure.is_played_in(pattern) { result == figure }
 
   if figure.is_played_in(pattern) { return figure }
   for start in 0..step_count {
