@@ -61,7 +61,13 @@ pub fn Duet.new(pattern: Pattern, mood: Mood) -> Duet {
 
 pub fn Duet.unanswered(pattern: Pattern, mood: Mood) -> Duet { Duet { pattern, mood, replies: [] } }
 
-pub fn Duet.pins(self) -> List<Reply> { @replies.filter(reply => reply.is_pinned) }
+pub fn Duet.pins(self) -> List<Reply> {
+  claim every later in 0..result.size {
+    every earlier in 0..later { result[earlier].answer.is_apart_from(result[later].answer) }
+  }
+
+  @replies.filter(reply => reply.is_pinned)
+}
 
 // Adds the reply if it keeps every rule, and says whether it did.
 pub fn Duet.admit(edit self, reply: Reply) -> Bool {
@@ -81,6 +87,23 @@ pub spec fn Duet.keeps(self, pin: Reply) -> Bool {
   any reply in @replies {
     reply.is_pinned and reply.answer == pin.answer and reply.source.sounds == pin.source.sounds
   }
+}
+
+// Whether the pattern has these sounds and rests in a row, anywhere in the two bars.
+spec fn has_figure(pattern: Pattern, sounds: [Sound]) -> Bool {
+  any start in 0..=step_count - sounds.size {
+    every i, sound in sounds { pattern.strokes[start + i].sound == sound }
+  }
+}
+
+spec fn accents_a_knock(pattern: Pattern, reply: Reply) -> Bool {
+  any i, sound in reply.answer.sounds {
+    sound != :rest and pattern.strokes[reply.answer.start + i] is :hard_bass | :hard_slap
+  }
+}
+
+spec fn would_break(pattern: Pattern, pin: Reply) -> Bool {
+  accents_a_knock(pattern, pin) or not has_figure(pattern, pin.source.sounds)
 }
 
 // Answers a new pattern or mood. The pinned replies stay put, and the rest are composed again.
@@ -108,24 +131,70 @@ pub fn Duet.adapted_to(self, pattern: Pattern, mood: Mood) -> Duet {
 
   claim if succeeds and pattern == @pattern { result.pins() == @pins() }
 
+  // A change is refused just when a pin couldn't stay, and the reason that's given is true.
+  spec is_too_shy = count_knocks(@pins()) > mood.talkativeness
+  claim fails == (is_too_shy or any pin in @pins() { would_break(pattern, pin) })
+  claim if fails Conflict.too_few_knocks { is_too_shy }
+  claim if fails Conflict.accent_on_knock {
+    any pin in @pins() { accents_a_knock(pattern, pin) }
+  }
+
+  claim if fails Conflict.figure_lost {
+    any pin in @pins() { not has_figure(pattern, pin.source.sounds) }
+  }
+
   claim if fails {
     any reply in @replies { reply.is_pinned }
   }
 
   var next = Duet.unanswered(pattern, mood)
-  for reply in @replies {
-    if not reply.is_pinned { continue }
-    if not reply.answer.avoids_accents_of(pattern) { fail Conflict.accent_on_knock }
-    source = find_again(reply.source, pattern) else fail Conflict.figure_lost
-    if not next.admit(Reply { ..reply, source }) { fail Conflict.too_few_knocks }
+  pins = @pins()
+  for done, pin in pins {
+    invariant next.replies.size == done
+    invariant every i in 0..done { is_carried_over(pins[i], next.replies[i], pattern) }
+    invariant count_knocks(next.replies) == count_knocks(pins[..done])
+
+    next.carry_over(pin)
   }
 
   next.fill_gaps()
   next
 }
 
+spec fn is_carried_over(pin: Reply, kept: Reply, pattern: Pattern) -> Bool {
+  kept.is_pinned
+    and kept.answer == pin.answer
+    and kept.source.sounds == pin.source.sounds
+    and (kept.source == pin.source or not pin.source.is_played_in(pattern))
+}
+
+// Adds a pin from before the pattern or mood changed, or says why it can't stay.
+fn Duet.carry_over(edit self, pin: Reply) {
+  proved require pin.is_pinned
+  proved require every other in @replies { other.answer.is_apart_from(pin.answer) }
+  claim @pattern == old @pattern and @mood == old @mood
+  claim if succeeds {
+    @replies.last() is some(kept)
+      and @replies == old @replies + [kept]
+      and is_carried_over(pin, kept, @pattern)
+      and not would_break(@pattern, pin)
+  }
+
+  claim if fails Conflict.accent_on_knock { accents_a_knock(@pattern, pin) }
+  claim if fails Conflict.figure_lost { not has_figure(@pattern, pin.source.sounds) }
+  claim if fails Conflict.too_few_knocks {
+    count_knocks(old @replies) + pin.knock_count() > @mood.talkativeness
+  }
+
+  if not pin.answer.avoids_accents_of(@pattern) { fail Conflict.accent_on_knock }
+  source = find_again(pin.source, @pattern) else fail Conflict.figure_lost
+  if not @admit(Reply { ..pin, source }) { fail Conflict.too_few_knocks }
+}
+
 // The pinned replies that would have to be let go before the pattern could become this one.
 pub fn Duet.pins_against(self, pattern: Pattern) -> List<Reply> {
+  claim result == @pins().filter(pin => would_break(pattern, pin))
+
   @pins().filter(pin => {
     not pin.answer.avoids_accents_of(pattern) or find_again(pin.source, pattern) is none
   })
@@ -191,6 +260,7 @@ fn find_again(figure: Phrase, pattern: Pattern) -> Phrase? {
   }
 
   claim if figure.is_played_in(pattern) { result == figure }
+  claim (result is not none) == has_figure(pattern, figure.sounds)
 
   if figure.is_played_in(pattern) { return figure }
   for start in 0..step_count {
