@@ -25,6 +25,12 @@ pub fn Reply.between(source: Phrase, answer: Phrase, is_pinned: Bool = false) ->
 
 pub fn Reply.treatment(self) -> Treatment {
   claim (result != :shortened) == (@answer.sounds == @source.sounds)
+  claim (result == :shortened) == (@knock_count() < @source.stroke_count())
+
+  // A beat is counted "1 e & a", and a quote comes in on the same one of those as its figure.
+  claim if result != :shortened {
+    (result == :quoted) == (@answer.start % 4 == @source.start % 4)
+  }
 
   if @answer.sounds.size < @source.sounds.size { return :shortened }
   if (@answer.start - @source.start) % steps_per_beat == 0 { :quoted } else { :shifted }
