@@ -27,6 +27,18 @@ pub fn find_figures(pattern: Pattern) -> List<Figure> {
 }
 
 pub fn find_open_spaces(pattern: Pattern) -> List<OpenSpace> {
+  claim every space in result {
+    0 <= space.start
+      and space.start + 3 <= space.end <= step_count
+      and every step in space.start..space.end { pattern.strokes[step] == :rest }
+  }
+
+  claim every step in 0..step_count - 2 {
+    if pattern.is_rest(step) and pattern.is_rest(step + 1) and pattern.is_rest(step + 2) {
+      any space in result { space.start <= step and step + 3 <= space.end }
+    }
+  }
+
   var spaces = List<OpenSpace>(), start = 0
   for end in 0..=step_count {
     if end < step_count and pattern.is_rest(end) { continue }

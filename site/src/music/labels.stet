@@ -19,23 +19,56 @@ pub fn Credit.title(self) -> Text { "{@label.letter} {@reply.treatment().name}" 
 pub data Labels { brackets: List<Bracket>, credits: List<Credit> }
 
 pub fn Labels.of(duet: Duet) -> Labels {
-  var labels = Labels { brackets: [], credits: [] }
-  for index, figure in figures_of(duet) {
-    label = Label { letter: Char(letters[index]), color: index % color_count }
-    for place in figure.places { labels.brackets.push(Bracket { place, label }) }
-    for reply in duet.replies {
-      if reply.source.sounds == figure.sounds { labels.credits.push(Credit { reply, label }) }
-    }
+  // Each reply is credited once, with the label of a bracket that's on just the steps of its
+  // figure.
+  claim result.credits.size == duet.replies.size
+  claim every reply in duet.replies {
+    any credit in result.credits { credit.reply == reply }
   }
 
-  labels.brackets.sort_by(bracket => bracket.place.start)
-  labels.credits.sort_by(credit => credit.reply.answer.start)
-  labels
+  claim every credit in result.credits {
+    result.brackets.has(Bracket { place: credit.reply.source, label: credit.label })
+  }
+
+  brackets = brackets_of(duet)
+  credits = duet.replies.map(reply => Credit { reply, label: label_on(reply.source, brackets) })
+  Labels { brackets, credits: credits.sorted_by(credit => credit.reply.answer.start) }
+}
+
+fn label_on(place: Phrase, brackets: [Bracket]) -> Label {
+  proved require any bracket in brackets { bracket.place == place }
+
+  brackets.first_where(bracket => bracket.place == place)?.label else panic("it has a bracket")
+}
+
+fn brackets_of(duet: Duet) -> List<Bracket> {
+  claim every reply in duet.replies {
+    any bracket in result { bracket.place == reply.source }
+  }
+
+  var brackets = List<Bracket>()
+  figures = figures_of(duet)
+  for index, figure in figures {
+    invariant every done in 0..index {
+      every place in figures[done].places {
+        any bracket in brackets { bracket.place == place }
+      }
+    }
+
+    label = Label { letter: Char(letters[index]), color: index % color_count }
+    for place in figure.places { brackets.push(Bracket { place, label }) }
+  }
+
+  brackets.sorted_by(bracket => bracket.place.start)
 }
 
 // After an edit, the tenant may group the strokes differently from when a reply was pinned. That
 // reply's figure is still in the pattern, so it's added to the ones that are found.
 fn figures_of(duet: Duet) -> List<Figure> {
+  claim every reply in duet.replies {
+    any figure in result { figure.places.has(reply.source) }
+  }
+
   var figures = find_figures(duet.pattern)
   for reply in duet.replies {
     source = reply.source

@@ -25,6 +25,8 @@ pub fn Piece.code(self) -> Text {
 
 // Gives none if the text is damaged, or describes a duet that breaks a rule.
 pub fn Piece.parse(code: Str) -> Piece? {
+  claim never panics
+
   fields = code.split('.').list()
   [notation, tempo, talkativeness, syncopation, whim, ..] = fields else return none
   mood = Mood {
