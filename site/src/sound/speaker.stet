@@ -52,8 +52,18 @@ action resume(context: AudioContext) {
 
 fn build_rig() -> Rig {
   context = AudioContext()
-  limiter =
-    DynamicsCompressorNode(context, threshold: -3, knee: 0, ratio: 20, attack: 0.001, release: 0.05)
+  limiter = DynamicsCompressorNode(
+    context,
+    threshold: -3,
+    knee: 0,
+    ratio: 20,
+    attack: 0.001,
+    release: 0.001,
+  )
+
+  // A new limiter starts shut, and opens at the pace of its release. That's quick at first, or the
+  // stroke that woke the speaker would be heard at half its volume.
+  limiter.release.set_value_at_time(0.05, 0.02)
   limiter.connect(context.destination)
   buffers = Voice.all.map(voice => {
     samples = samples_of(voice)

@@ -1,0 +1,101 @@
+// speaker.py loads this ahead of the built page. It takes that script's steps, and sends back the
+// samples that reached the audio output.
+//
+// Chromium renders the page's own Web Audio graph, but offline. The two clocks are simulated, so
+// that a busy machine gives the same samples as an idle one.
+{
+  const plan = JSON.parse(new URLSearchParams(location.search).get("plan"));
+  const realTimeout = setTimeout;
+  const settle = () => new Promise((done) => realTimeout(done));
+  const report = (path, body) => fetch(path, { method: "POST", body });
+
+  let now = 0;
+  let timerCount = 0;
+  const timers = new Map();
+  performance.now = () => now;
+  window.clearTimeout = (id) => timers.delete(id);
+  window.setTimeout = (run, delay = 0) => {
+    timers.set(++timerCount, { run, due: now + Math.max(delay, 1) + plan.timer_lateness });
+    return timerCount;
+  };
+
+  // As on a real device, the audio clock starts only once it's resumed, and moves a block at a time.
+  const framesPerBlock = 512;
+  let context;
+  window.AudioContext = class extends OfflineAudioContext {
+    state = "suspended";
+    outputLatency = plan.latency / 1000;
+    elapsed = 0;
+
+    constructor() {
+      super(2, plan.seconds * plan.rate, plan.rate);
+      context = this;
+    }
+
+    get currentTime() {
+      const blocks = Math.floor(((this.elapsed / 1000) * plan.rate) / framesPerBlock);
+      return (blocks * framesPerBlock) / plan.rate;
+    }
+
+    async resume() {
+      this.state = "running";
+    }
+  };
+
+  // Offline, a note could start in the past.
+  const start = AudioBufferSourceNode.prototype.start;
+  AudioBufferSourceNode.prototype.start = function (time = 0, ...rest) {
+    start.call(this, Math.max(time, context.currentTime), ...rest);
+  };
+
+  function moveTo(time) {
+    if (context?.state === "running") context.elapsed += time - now;
+    now = time;
+  }
+
+  const steps = {
+    async wait(milliseconds) {
+      const end = now + milliseconds;
+      for (;;) {
+        const [id, timer] = [...timers].sort(([, a], [, b]) => a.due - b.due)[0] ?? [];
+        if (!timer || timer.due > end) return moveTo(end);
+        timers.delete(id);
+        moveTo(timer.due);
+        timer.run();
+        await settle();
+      }
+    },
+
+    click(label) {
+      const buttons = [...document.querySelectorAll("button")];
+      buttons.find((button) => (button.ariaLabel ?? button.textContent).startsWith(label)).click();
+    },
+
+    // A phone does this when a call comes in.
+    suspend() {
+      context.state = "suspended";
+    },
+
+    expect_count(wanted) {
+      const shown = document.querySelector(".count.now")?.textContent;
+      if (shown !== wanted) throw new Error(`the playhead is on ${shown}, and not ${wanted}`);
+    },
+  };
+
+  async function perform() {
+    while (!document.querySelector("button")) await settle();
+    for (const [step, argument] of plan.steps) {
+      await new Promise(requestAnimationFrame);
+      await settle();
+      await steps[step](argument);
+    }
+
+    const output = await context.startRendering();
+    return new Blob([output.getChannelData(0), output.getChannelData(1)]);
+  }
+
+  perform().then(
+    (samples) => report("/samples", samples),
+    (error) => report("/error", String(error)),
+  );
+}
