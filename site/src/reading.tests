@@ -5,6 +5,13 @@ import ./music/pattern { place_of }
 pub const first_pattern = "B-ss----B--bS---B-ss--------S-s-"
 pub const first_answer = "----B-ss-----S-s------B--bs-----"
 
+// Figure B is played only on steps 8 to 12, and this answer to it is on steps 22 to 26.
+pub const reply_b = "Pin B shifted, on bar 2, beat 2&"
+
+pub fn is_still_pinned(tab: BrowserTab) -> Bool {
+  tenant_part(tab)[22..27] == "B--bs" and tab.count(css(".answer[aria-pressed=true]")) == 1
+}
+
 pub fn player_part(tab: BrowserTab) -> Text {
   notation(
     basses: places(tab, ".bass-lane [aria-pressed=true]"),

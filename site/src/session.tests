@@ -1,19 +1,12 @@
 import test_tabs { BrowserTab, css, open_tab, wait }
-import ./reading { first_answer, first_pattern, player_part, tenant_part }
+import ./reading { first_answer, first_pattern, is_still_pinned, player_part, reply_b, tenant_part }
 
 with test_tabs
-
-// Figure B is played only on steps 8 to 12, and this answer to it is on steps 22 to 26.
-const reply_b = "Pin B shifted, on bar 2, beat 2&"
 
 fn open_with_pin() -> BrowserTab {
   tab = open_tab("/")
   tab.click(reply_b)
   tab
-}
-
-fn is_still_pinned(tab: BrowserTab) -> Bool {
-  tenant_part(tab)[22..27] == "B--bs" and tab.count(css(".answer[aria-pressed=true]")) == 1
 }
 
 test "pinning and unpinning change no knock" {

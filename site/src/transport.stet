@@ -55,8 +55,11 @@ pub fn strike(sound: Sound) {
 
   position = @last_sent.position + steps_in(page_time() - @last_sent.heard_at, session.tempo)
   if position < 0 { return }
-  @last_tapped = position
-  session.tap_in(position % step_count, sound)
+  step = position % step_count
+  session.tap_in(step, sound)
+
+  // A pin may have refused the tap, and then the step's own stroke still has to be played.
+  if session.current.pattern.sound_at(step) == sound { @last_tapped = position }
 }
 
 // Sounds a stroke that has just been written, unless that would trample on music that's playing.

@@ -1,6 +1,6 @@
 import test_tabs { BrowserTab, css, open_tab, wait }
 import ./listening { FakeSpeaker, heard }
-import ./reading { player_part }
+import ./reading { first_pattern, is_still_pinned, player_part, reply_b, tenant_part }
 
 with test_tabs, Speaker = FakeSpeaker {}
 
@@ -116,4 +116,75 @@ test "nothing is written after the recording or the loop has been stopped" {
   wait(500ms)
   tab.press("f")
   expect player_part(tab) == "-".repeat(32)
+}
+
+// Step 0 is heard 90 ms and 16 steps after this returns.
+fn start_tapping_with_pin(tempo: Int) -> BrowserTab {
+  tab = open_tab("/")
+  tab.type("Tempo", "{tempo}")
+  tab.click(reply_b)
+  tab.click("Tap it in")
+  tab
+}
+
+test "a pinned reply stays put, and is heard, while a pattern is tapped in around it" {
+  set_time_limit(120s)
+  tab = start_tapping_with_pin(150)
+  wait(2090ms)
+  tab.press("f")  // This is step 4, where a reply that isn't pinned begins.
+  wait(200ms)
+  tab.press("j")
+  wait(1600ms)
+  tab.press("j")  // This is step 22, on a pinned knock. A tap isn't an accent, so it may go there.
+  wait(200ms)
+  tab.press("f")
+  wait(3500ms)
+  expect player_part(tab) == "B-ssb-s-B--bS---B-ss--s-b---S-s-"
+  expect is_still_pinned(tab) and tenant_part(tab)[4..8] != "B-ss"
+  expect tab.count(css(".toast")) == 0
+
+  // The times count from the first click of the count-in.
+  for start in [3800, 7000] {
+    for knock in ["low_knock! {start}", "low_knock {start + 300}", "high_knock {start + 400}"] {
+      expect heard().count(note => note == knock) == 1
+    }
+  }
+}
+
+test "a tap that would take away a pin's figure is refused until the player lets the pin go" {
+  set_time_limit(120s)
+  tab = start_tapping_with_pin(150)
+  wait(2590ms)
+  tab.press("j")  // This is step 9, a rest inside figure B.
+  expect player_part(tab) == first_pattern and is_still_pinned(tab)
+  expect tab.has_text(css(".toast"), "That would take away a figure that a pinned reply borrows.")
+
+  wait(1s)
+  tab.click("Unpin it and go ahead")
+  expect player_part(tab) == "B-ss----Bs-bS---B-ss--------S-s-"
+  expect tab.count(css(".answer[aria-pressed=true]")) == 0 and tab.is_visible("Tap now")
+}
+
+test "tapping goes on after a refusal, and a copy of the pin's figure frees the original" {
+  set_time_limit(120s)
+  tab = start_tapping_with_pin(150)
+  wait(2590ms)
+  tab.press("j")  // This is step 9, and is refused.
+  for (pause, key) in [(1200ms, "f"), (300ms, "f"), (100ms, "j")] {
+    wait(pause)
+    tab.press(key)  // These are steps 21, 24 and 25.
+  }
+
+  wait(1600ms)
+  expect player_part(tab) == "B-ss----B--bS---B-ss-b--bs--S-s-" and tab.count(css(".toast")) == 0
+  tab.press("j")  // This is step 9 again.
+  expect player_part(tab) == "B-ss----Bs-bS---B-ss-b--bs--S-s-" and is_still_pinned(tab)
+}
+
+test "an early tap that's refused doesn't silence the stroke that it would have replaced" {
+  tab = start_tapping_with_pin(50)
+  wait(7160ms)
+  tab.press("j")  // This is 130 ms early for step 8, which hasn't been sent yet.
+  wait(300ms)
+  expect player_part(tab) == first_pattern and heard().has("bass! 7200")
 }
