@@ -11,8 +11,9 @@ pub FakeSpeaker is Speaker {
 }
 
 // Each note so far, with its milliseconds after the first one. An accent has a "!".
-pub fn heard() -> List<Text> {
-  calls = Speaker.play.calls
+pub fn heard(skipping: Int = 0) -> List<Text> {
+  all_calls = Speaker.play.calls
+  calls = all_calls[skipping..]
   calls.map(call => {
     accent = if call.args.note.volume > 0.5 { "!" } else { "" }
     "{call.args.note.voice.name}{accent} {(call.args.time - calls[0].args.time).ms()}"
