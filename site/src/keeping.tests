@@ -64,3 +64,8 @@ test "edits still work when nothing can be saved" {
   tab.click("Bass on bar 1, beat 2")
   expect player_part(tab) == "B-s-b" + "-".repeat(27)
 }
+
+test "a link whose figure is too long isn't opened" {
+  tab = open_tab("/#b-s-b-s-b-s-b-s-----------------.88.8.5.0.0_15_16_31_0")
+  expect player_part(tab) == first_pattern and tab.has_text(css(".toast"), "That link is damaged")
+}

@@ -61,6 +61,16 @@ test "the player's part can be swapped for a click, to practice it" {
   expect heard() == ["click 0", "click 400", "low_knock! 400", "high_knock 600"]
 }
 
+test "a muted part comes back in where the loop has got to" {
+  tab = open_at_150()
+  tab.click("Hear Tenant")
+  tab.click("Play")
+  wait(450ms)
+  tab.click("Hear Tenant")
+  wait(200ms)
+  expect heard() == ["bass! 0", "slap 200", "slap 300", "high_knock 600"]
+}
+
 test "the playhead waits for slow headphones" with Speaker = FakeSpeaker { delay: 200ms } {
   tab = open_at_150()
   tab.click("Play")

@@ -49,3 +49,10 @@ test "the tenant answers whenever there's a stroke, a gap and a knock to spare" 
   can_answer = not pattern.is_silent() and pattern.strokes.has(:rest) and mood.talkativeness > 0
   expect propose(pattern, mood, []).is_empty() == not can_answer
 }
+
+test "at least half of each reply's knocks are in gaps" (pattern: Pattern, mood: Mood) {
+  for reply in propose(pattern, mood, []) {
+    steps = reply.answer.stroke_steps()
+    expect 2 * steps.count(step => pattern.strokes[step] == :rest) >= steps.size
+  }
+}

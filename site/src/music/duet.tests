@@ -1,5 +1,6 @@
 import ./helpers { pattern_of, phrase_of, written }
 import ./pattern { Stroke }
+import ./piece { Piece }
 
 // The player has "b-s" twice, and the tenant's copy of the first is pinned on steps 8 to 10.
 fn with_pin() -> Duet {
@@ -76,4 +77,17 @@ test "the rules never have to turn down what the composer proposes" (pattern: Pa
   pinned = after(Duet(pattern, mood), :flip_pin(0))
   pins = pinned.pins()
   expect pinned.adapted_to(pattern, mood).replies == pins + composer.propose(pattern, mood, pins)
+}
+
+test "a duet can be saved and read back after any changes" (
+  pattern: Pattern,
+  mood: Mood,
+  moves: List<Move>,
+) {
+  var duet = after(Duet(pattern, mood), :flip_pin(0))
+  for move in moves {
+    duet = after(duet, move) catch _ { continue }
+    piece = Piece { duet, tempo: 88 }
+    expect Piece.parse(piece.code()) == piece
+  }
 }
