@@ -1,5 +1,6 @@
 // Works the page's controls at random, and checks the four rules on what's shown and heard. The
 // proofs end at the Duet, and can't tell if a control starts a new one or a view misreads it.
+import random
 import test_tabs { BrowserTab, css, open_tab, wait }
 import ./listening { FakeSpeaker, heard }
 import ./music/grooves { Groove }
@@ -21,7 +22,23 @@ type Move =
   | ask_again
   | reload
 
-type Moves = List<Move> where it.size <= 8
+// Stet would try 200 generated lists, which takes minutes on a page. A few long ones go deeper.
+fn random_moves(seed: Int, count: Int) -> List<Move> {
+  var dice = random.new(seed), moves = List<Move>()
+  for _ in 0..count {
+    moves.push(match dice.below(12) {
+      0 => :set_talkativeness(dice.below(17))
+      1 => :set_syncopation(dice.below(11))
+      2 => :choose(Groove.all[dice.below(Groove.all.size)])
+      3 => :ask_again
+      4 => :reload
+      5..=6 => :flip_pin(u8(dice.below(256)))
+      else => :click_cell(Lane.all[dice.below(3)], dice.below(32))
+    })
+  }
+
+  moves
+}
 
 // What a reply's card says. `figure` and `answer` are in the pattern's notation, without accents.
 type Card { figure: Text, figure_start: Int, answer: Text, start: Int, is_pinned: Bool }
@@ -134,7 +151,7 @@ test "the rules hold through one of each move" {
   ])
 }
 
-test "the rules hold whatever the player does" (moves: Moves) {
+test "the rules hold whatever the player does" {
   set_time_limit(180s)
-  expect_rules_through(moves)
+  expect_rules_through(random_moves(each(0..4), 25))
 }
