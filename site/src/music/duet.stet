@@ -172,6 +172,7 @@ spec fn is_carried_over(pin: Reply, kept: Reply, pattern: Pattern) -> Bool {
 fn Duet.carry_over(edit self, pin: Reply) {
   proved require pin.is_pinned
   proved require every other in @replies { other.answer.is_apart_from(pin.answer) }
+  claim never panics
   claim @pattern == old @pattern and @mood == old @mood
   claim if succeeds {
     @replies.last() is some(kept)
