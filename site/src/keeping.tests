@@ -1,4 +1,4 @@
-import test_tabs { css, open_blank_tab, open_tab }
+import test_tabs { BrowserTab, css, open_blank_tab, open_tab }
 import ./reading { first_pattern, player_part, tenant_part }
 
 with test_tabs
@@ -68,4 +68,18 @@ test "edits still work when nothing can be saved" {
 test "a link whose figure is too long isn't opened" {
   tab = open_tab("/#b-s-b-s-b-s-b-s-----------------.88.8.5.0.0_15_16_31_0")
   expect player_part(tab) == first_pattern and tab.has_text(css(".toast"), "That link is damaged")
+}
+
+fn is_stored(tab: BrowserTab, text: Str) -> Bool {
+  tab.stored_keys(:local).any(key => tab.stored(:local, key)?.contains(text) == true)
+}
+
+test "slowing down a friend's duet doesn't lose the player's own" {
+  tab = open_tab("/")
+  for button in ["Grooves", "Rumba"] { tab.click(button) }
+  own = player_part(tab)
+  tab.visit(link)
+  tab.type("Tempo", "70")
+  tab.reload()
+  expect tab.value("Tempo") == "70" and is_stored(tab, own)
 }
