@@ -1,5 +1,5 @@
-import test_tabs { BrowserTab, css, open_blank_tab, open_tab }
-import ./reading { first_pattern, player_part, tenant_part }
+import test_tabs { BrowserTab, css, open_blank_tab, open_tab, role }
+import ./reading { first_pattern, is_still_pinned, player_part, reply_b, tenant_part }
 
 with test_tabs
 
@@ -70,16 +70,68 @@ test "a link whose figure is too long isn't opened" {
   expect player_part(tab) == first_pattern and tab.has_text(css(".toast"), "That link is damaged")
 }
 
-fn is_stored(tab: BrowserTab, text: Str) -> Bool {
-  tab.stored_keys(:local).any(key => tab.stored(:local, key)?.contains(text) == true)
+const second_link = "/#B-b-----------------------------.130.0.5.0"
+
+fn earlier_duets(tab: BrowserTab) -> List<Text> {
+  tab.press_in("Grooves", "enter")
+  titles = tab.texts(role(:menuitem)).filter(title => title.starts_with("Earlier"))
+  tab.press("escape")
+  titles
+}
+
+fn choose(tab: BrowserTab, title: Str) {
+  for button in ["Grooves", title] { tab.press_in(button, "enter") }
 }
 
 test "slowing down a friend's duet doesn't lose the player's own" {
   tab = open_tab("/")
-  for button in ["Grooves", "Rumba"] { tab.click(button) }
-  own = player_part(tab)
+  tab.click(reply_b)
+  tab.click("Ask again")
+  own = (player_part(tab), tenant_part(tab))
   tab.visit(link)
+  expect earlier_duets(tab) == []
   tab.type("Tempo", "70")
+  expect tab.has_text(css(".toast"), "Your earlier duet is kept under Grooves.")
+
   tab.reload()
-  expect tab.value("Tempo") == "70" and is_stored(tab, own)
+  expect tab.value("Tempo") == "70"
+  choose(tab, "Earlier duet 1, at 88 bpm")
+  expect (player_part(tab), tenant_part(tab)) == own and is_still_pinned(tab)
+}
+
+test "an earlier duet that's changed trades places with the saved one" {
+  tab = open_tab("/")
+  for (address, tempo) in [("/", "60"), (link, "70"), (second_link, "80")] {
+    tab.visit(address)
+    tab.type("Tempo", tempo)
+  }
+
+  choose(tab, "Earlier duet 1, at 60 bpm")
+  expect earlier_duets(tab) == ["Earlier duet 1, at 60 bpm", "Earlier duet 2, at 70 bpm"]
+  for tempo in ["61", "62"] { tab.type("Tempo", tempo) }
+  for key in ["ctrl+z", "ctrl+shift+z"] { tab.press(key) }
+  tab.reload()
+  expect player_part(tab) == first_pattern and tab.value("Tempo") == "62"
+  expect earlier_duets(tab) == ["Earlier duet 1, at 70 bpm", "Earlier duet 2, at 80 bpm"]
+}
+
+test "the player's own duet is still kept if the storage was full at first" {
+  tab = open_tab("/")
+  tab.type("Tempo", "60")
+  tab.visit(link)
+  tab.set_storage_full(true)
+  tab.type("Tempo", "70")
+  expect tab.has_text(role(:alert), "couldn't be saved")
+  tab.set_storage_full(false)
+  tab.type("Tempo", "71")
+  tab.reload()
+  expect tab.value("Tempo") == "71" and earlier_duets(tab) == ["Earlier duet 1, at 60 bpm"]
+}
+
+test "a save that can't be read is kept, for a version of the page that can" {
+  tab = open_blank_tab()
+  tab.store(:local, "piece", `"nonsense"`)
+  tab.visit("/")
+  tab.type("Tempo", "60")
+  expect tab.stored(:local, "shelf") == `{"codes":["nonsense"]}` and earlier_duets(tab) == []
 }

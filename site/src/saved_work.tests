@@ -56,8 +56,11 @@ fn expect_nothing_lost_through(moves: [(Int, Move)]) {
       :reload => tab.reload()
       :go_home => tab.visit("/#")
       :open_link(groove) => tab.visit("/#{groove.notation}.60.0.5.0")
-      :miss_a_save(groove) =>
+      :miss_a_save(groove) => {
+        // It's this test that writes over the saved duet here, and not the page.
+        latest.retain((_, code) => json.encode(code) != tab.stored(:local, "piece"))
         tab.store(:local, "piece", "\"{groove.notation}.{90 + turn}.0.5.0\"", is_heard: false)
+      }
     }
 
     code = json.decode<Text>(tab.stored(:local, "piece") else continue)

@@ -20,16 +20,21 @@ fn first_piece() -> Piece {
   Piece { duet: Duet(Groove.anyone_home.pattern(), Mood { whim: 73 }), tempo: 88 }
 }
 
-pub var piece: Piece = keeping.saved else first_piece()
+// `arrival` goes up whenever a piece comes from a link or another tab. So Undo and Redo can tell a
+// step between two versions of a piece from a step to a different piece.
+type Version { piece: Piece, arrival: Int = 0 }
+
+var version = Version { piece: keeping.saved else first_piece() }
 
 // The pins that have just made the page refuse an edit.
 pub var in_the_way: List<Reply> = []
 
-var history = undo.History<Piece>.new()
+var history = undo.History<Version>.new()
 
 // The dial that made the latest change, if one did.
 var turning: Dial? = none
 
+pub live piece = @version.piece
 pub live current = @piece.duet
 pub live tempo = @piece.tempo
 pub live can_undo = @history.can_undo()
@@ -51,8 +56,8 @@ task follow_outside_changes {
 
   found = if keeping.has_link { keeping.linked } else { keeping.saved }
   if found is some(outside) and outside != @piece {
-    @history.record(@piece)
-    @piece = outside
+    @history.record(@version)
+    @version = Version { piece: outside, arrival: @version.arrival + 1 }
     end_gestures()
   }
 }
@@ -104,11 +109,13 @@ pub fn set_tempo(beats_a_minute: Tempo) {
 }
 
 pub fn go_back() {
-  if @history.undo(edit @piece) { settle() }
+  before = copy @version
+  if @history.undo(edit @version) { settle(before) }
 }
 
 pub fn go_forward() {
-  if @history.redo(edit @piece) { settle() }
+  before = copy @version
+  if @history.redo(edit @version) { settle(before) }
 }
 
 fn write(step: Step, stroke: Stroke) { set_pattern(@current.pattern.with_stroke(step, stroke)) }
@@ -148,14 +155,15 @@ fn change_to(take duet: Duet, dial: Dial? = none) { commit(Piece { duet, tempo: 
 
 // A run of changes by one dial is a single step to undo.
 fn commit(take next: Piece, dial: Dial?) {
-  if dial is none or dial != @turning { @history.record(@piece) }
-  @piece = next
-  settle()
+  before = copy @version
+  if dial is none or dial != @turning { @history.record(before) }
+  @version.piece = next
+  settle(before)
   @turning = dial
 }
 
-fn settle() {
-  keeping.save(@piece)
+fn settle(before: Version) {
+  keeping.save(@piece, if before.arrival == @version.arrival { before.piece } else { none })
   end_gestures()
 }
 

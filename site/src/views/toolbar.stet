@@ -67,6 +67,12 @@ view PatternTools() {
           {groove.title}
         </menus.MenuItem>
       }
+      if not keeping.earlier.is_empty() { <hr/> }
+      for i, piece in keeping.earlier key i {
+        <menus.MenuItem on.click={keeping.go_to_link(piece)}>
+          "Earlier duet {i + 1}, at {piece.tempo} bpm"
+        </menus.MenuItem>
+      }
     </menus.Menu>
     <button
       class="ghost"
