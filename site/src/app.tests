@@ -26,3 +26,10 @@ test "the page stands up to someone who presses everything" {
   set_time_limit(180s)
   open_tab("/").run_random_steps(40)
 }
+
+test "the tempo slider shows in a narrow window" {
+  set_time_limit(120s)
+  tab = open_tab("/")
+  tab.resize(500, 800)
+  expect tab.bounding_box("Tempo").width >= 80.0
+}
