@@ -27,9 +27,20 @@ test "the page stands up to someone who presses everything" {
   open_tab("/").run_random_steps(40)
 }
 
-test "the tempo slider shows in a narrow window" {
-  set_time_limit(120s)
+test "each slider and toolbar button is whole and wide enough to use, at any width" {
+  set_time_limit(180s)
   tab = open_tab("/")
-  tab.resize(500, 800)
-  expect tab.bounding_box("Tempo").width >= 80.0
+  for width in 320..=1000 by 20 {
+    tab.resize(width, 800)
+    sliders = tab.bounding_boxes(css("input[type=range]"))
+    buttons = tab.bounding_boxes(css(".toolbar button"))
+    expect sliders.size == 3 and sliders.filter(box => box.width < 80.0) == []
+    expect buttons.size == 12 and buttons.filter(box => box.width < 24.0) == []
+
+    controls = sliders + buttons
+    for i, box in controls {
+      expect 0.0 <= box.x and box.x + box.width <= F64(width)
+      expect controls[..i].filter(other => other.overlaps(box)) == []
+    }
+  }
 }
