@@ -18,7 +18,8 @@
 @media (width < 640px) {
   .toolbar { justify-content: center; gap: 0.5rem 0.4rem; }
   .group:first-child { flex-basis: 100%; }
-  .play, .record, .tempo { flex: 1; }
+  .play, .record { flex: 1; }
+  .tempo { flex: 1 0 9rem; gap: 0.3rem; }
   .tempo input { flex: 1; width: 3.5rem; }
   .hearing { gap: 0.2rem; }
   .pattern-tools { margin: 0 auto 0 0; }
