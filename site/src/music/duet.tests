@@ -91,3 +91,13 @@ test "a duet can be saved and read back after any changes" (
     expect Piece.parse(piece.code()) == piece
   }
 }
+
+test "asking again doesn't get stuck on one of several answers" {
+  rumba = pattern_of("B--s S-s- B--- S--- B--s S-s- ---- S-ss")
+  var duet = Duet(rumba, Mood { talkativeness: 2, syncopation: 0, whim: 73 })
+  for _ in 0..10 {
+    next = duet.second_thought()
+    expect next is not none
+    duet = next else return
+  }
+}
