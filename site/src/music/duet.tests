@@ -1,4 +1,5 @@
 import ./helpers { pattern_of, phrase_of, written }
+import ./hits { knocks_of }
 import ./pattern { Stroke }
 import ./piece { Piece }
 
@@ -99,5 +100,29 @@ test "asking again doesn't get stuck on one of several answers" {
     next = duet.second_thought()
     expect next is not none
     duet = next else return
+  }
+}
+
+test "asking again changes the knocks, if there's an unpinned knock and an unused gap for it" (
+  pattern: Pattern,
+  mood: Mood,
+  pins: List<u8>,
+) {
+  var duet = Duet(pattern, mood)
+  for choice in pins { duet = after(duet, :flip_pin(choice)) }
+  for _ in 0..3 {
+    knocks = knocks_of(duet).sorted_by(knock => knock.step)
+    next = duet.second_thought() else {
+      if pattern.is_silent() or count_knocks(duet.pins()) == mood.talkativeness { return }
+      for step, stroke in pattern.strokes {
+        if stroke != :rest or duet.pins().any(pin => pin.answer.covers(step)) { continue }
+        expect knocks.any(knock => knock.step == step)
+      }
+
+      return
+    }
+
+    expect knocks_of(next).sorted_by(knock => knock.step) != knocks
+    duet = next
   }
 }
