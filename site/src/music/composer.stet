@@ -39,6 +39,19 @@ pub fn propose(pattern: Pattern, mood: Mood, pinned: [Reply]) -> List<Reply> {
   chosen[pinned.size..]
 }
 
+// The most appealing reply that fits beside the pinned ones and has a knock that `part` lacks.
+// `part` has the tenant's sound for each step.
+pub fn something_new(pattern: Pattern, mood: Mood, pinned: [Reply], part: [Sound]) -> Reply? {
+  knocks_left = mood.talkativeness - count_knocks(pinned)
+  ideas = ideas_for(pattern, mood).filter(idea => {
+    answer = idea.reply.answer
+    fits(idea.reply, pinned, knocks_left)
+      and answer.stroke_steps().any(step => answer.sound_at(step) != part[step])
+  })
+
+  ideas.max_by(idea => idea.appeal - crowding(idea.reply, pinned))?.reply
+}
+
 fn fits(reply: Reply, chosen: [Reply], knocks_left: Int) -> Bool {
   reply.knock_count() <= knocks_left
     and chosen.all(other => other.answer.is_apart_from(reply.answer))

@@ -221,7 +221,12 @@ pub fn Duet.second_thought(self) -> Duet? {
     if next.part() != @part() { return next }
   }
 
-  none
+  // The tenant likes this answer too well for a whim to sway it, so it's given a different opening.
+  opening = try composer.something_new(@pattern, @mood, @pins(), @part())
+  var next = Duet { ..self, replies: @pins() }
+  _ = next.admit(Reply { ..opening, is_pinned: false })
+  next.fill_gaps()
+  next
 }
 
 // What the tenant plays on each step, however it's divided into replies.

@@ -103,6 +103,14 @@ test "asking again doesn't get stuck on one of several answers" {
   }
 }
 
+fn unused_gaps(duet: Duet) -> List<Int> {
+  List.filled_by(step_count, step => step).filter(step => {
+    duet.pattern.strokes[step] == :rest
+      and not duet.pins().any(pin => pin.answer.covers(step))
+      and not knocks_of(duet).any(knock => knock.step == step)
+  })
+}
+
 test "asking again changes the knocks, if there's an unpinned knock and an unused gap for it" (
   pattern: Pattern,
   mood: Mood,
@@ -113,12 +121,9 @@ test "asking again changes the knocks, if there's an unpinned knock and an unuse
   for _ in 0..3 {
     knocks = knocks_of(duet).sorted_by(knock => knock.step)
     next = duet.second_thought() else {
-      if pattern.is_silent() or count_knocks(duet.pins()) == mood.talkativeness { return }
-      for step, stroke in pattern.strokes {
-        if stroke != :rest or duet.pins().any(pin => pin.answer.covers(step)) { continue }
-        expect knocks.any(knock => knock.step == step)
-      }
-
+      expect pattern.is_silent()
+        or count_knocks(duet.pins()) == mood.talkativeness
+        or unused_gaps(duet) == []
       return
     }
 
