@@ -163,7 +163,7 @@ fn commit(take next: Piece, dial: Dial?) {
 }
 
 fn settle(before: Version) {
-  keeping.save(@piece, if before.arrival == @version.arrival { before.piece } else { none })
+  keeping.save(@piece, if before.arrival == @version.arrival { copy before.piece } else { none })
   end_gestures()
 }
 
