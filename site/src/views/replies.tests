@@ -45,3 +45,12 @@ test "a reply and its own figure light up under the pointer, and as it's played"
   wait(1s)
   expect tab.texts(css(".figure.lit")) == ["A"] and tab.texts(css(".lit h3")) == ["A quoted"]
 }
+
+test "Hear both doesn't play on from a place that its figure has left" {
+  tab = open_tab("/")
+  tab.press_in(in_row("A quoted", "Pin"), "enter")
+  tab.press_in(in_row("A quoted", "Hear both"), "enter")
+  tab.press_in("Bass on bar 1, beat 1&", "enter")
+  wait(5s)
+  expect heard() == ["bass! 0"]
+}
