@@ -54,3 +54,21 @@ test "Hear both doesn't play on from a place that its figure has left" {
   wait(5s)
   expect heard() == ["bass! 0"]
 }
+
+test "whatever is edited meanwhile, Hear both plays just its figure and its answer, or stops" {
+  set_time_limit(120s)
+  both: List<Text> = [
+    "bass! 0", "slap 200", "slap 300", "low_knock! 400", "high_knock 600", "high_knock 700",
+  ]
+
+  (lane, step, pause) = (each("bass", "slap"), each(0..6), each(50ms, 250ms))
+  tab = open_tab("/#B-ss------------B-ss------------.150.3.5.0.p0_4_4_8_0")
+  tab.press_in("Hear both", "enter")
+  wait(pause)
+  tab.press_in(css("#cell-{lane}-{step}"), "enter")
+  wait(2s)
+  expect heard() == both[..min(heard().size, both.size)]
+
+  is_outside_figure = step >= 4
+  if is_outside_figure { expect heard() == both }
+}
