@@ -133,7 +133,7 @@ fn play_call_and_answer(reply: Reply) {
 }
 
 fn has_gone(reply: Reply) -> Bool {
-  session.current.replies.all(other => other.answer != reply.answer)
+  session.current.replies.all(other => other.answer != reply.answer or other.source != reply.source)
 }
 
 // This is read afresh for each step, so an edit is heard at once.
