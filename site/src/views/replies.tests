@@ -72,3 +72,12 @@ test "whatever is edited meanwhile, Hear both plays just its figure and its answ
   is_outside_figure = step >= 4
   if is_outside_figure { expect heard() == both }
 }
+
+test "a reply that went from under the pointer isn't lit when it comes back" {
+  tab = open_tab("/")
+  tab.hover(css(".answer.color-1"))
+  tab.press_in("Talkativeness", "home")
+  tab.hover("Play")
+  tab.press("ctrl+z")
+  expect tab.count(css(".answer")) == 3 and tab.texts(css(".answer.lit")) == []
+}
