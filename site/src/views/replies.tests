@@ -81,3 +81,21 @@ test "a reply that went from under the pointer isn't lit when it comes back" {
   tab.press("ctrl+z")
   expect tab.count(css(".answer")) == 3 and tab.texts(css(".answer.lit")) == []
 }
+
+test "as the duet changes, what's lit is just the reply under the pointer" {
+  set_time_limit(180s)
+  tab = open_tab("/")
+  tab.resize(1280, 1400)
+  target = each(".answer", ".reply")
+  for color in 0..3 {
+    for (place, key) in [(css("{target}.color-{color}"), "a"), (css("h1"), "ctrl+z")] {
+      tab.hover(place)
+      for _ in 0..4 {
+        tab.press(key)
+        wait(300ms)
+        expect tab.count(css(".reply.lit")) == tab.count(css("{target}:hover"))
+        expect tab.count(css("{target}.lit:hover")) == tab.count(css("{target}:hover"))
+      }
+    }
+  }
+}
