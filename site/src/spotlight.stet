@@ -6,9 +6,24 @@ import ./transport
 
 var pointed_at: Phrase? = none
 
-pub fn point_at(reply: Reply) { @pointed_at = reply.answer }
+// Lights a view's reply while the pointer is in it. A view hears no event if it's removed under the
+// pointer, or is given another reply, so the light belongs to a task that ends then.
+pub helper hover(reply: Reply) {
+  var is_inside = false
 
-pub fn point_away() { @pointed_at = none }
+  pub fn enter() { @is_inside = true }
+
+  pub fn leave() { @is_inside = false }
+
+  task shine {
+    run while @is_inside
+    restart on reply.answer
+
+    @pointed_at = reply.answer
+    on_exit(() => @pointed_at = none)
+    await sleep(forever)
+  }
+}
 
 pub fn is_on(reply: Reply) -> Bool {
   if @pointed_at == reply.answer { return true }

@@ -43,6 +43,7 @@ view FigureBrackets(bar: Bar) {
 
 view AnswerBracket(bar: Bar, credit: Credit) {
   live answer = credit.reply.answer
+  live hover = spotlight.hover(credit.reply)
 
   <button
     class="plain bracket answer color-{credit.label.color}"
@@ -54,8 +55,8 @@ view AnswerBracket(bar: Bar, credit: Credit) {
     aria-label="Pin {credit.title()}, on {place_of(@answer.start)}"
     aria-pressed={credit.reply.is_pinned}
     on.click={session.toggle_pin(credit.reply)}
-    on.pointerenter={spotlight.point_at(credit.reply)}
-    on.pointerleave={spotlight.point_away()}
+    on.pointerenter={@hover.enter()}
+    on.pointerleave={@hover.leave()}
   >
     <b>"{credit.label.letter}"</b>
     <i>" {credit.reply.treatment().name}"</i>

@@ -28,12 +28,13 @@ pub view Replies() {
 
 view ReplyCard(credit: Credit) {
   live reply = credit.reply
+  live hover = spotlight.hover(credit.reply)
 
   <li
     class="reply color-{credit.label.color}"
     class.lit={spotlight.is_on(@reply)}
-    on.pointerenter={spotlight.point_at(@reply)}
-    on.pointerleave={spotlight.point_away()}
+    on.pointerenter={@hover.enter()}
+    on.pointerleave={@hover.leave()}
   >
     <h3>{credit.title()}</h3>
     <p class="meaning">{@reply.treatment().meaning}</p>
