@@ -1,4 +1,4 @@
-// speaker.py loads this ahead of the built page. It takes that script's steps, and sends back the
+// driver.py loads this ahead of the built page. It takes a script's steps, and sends back the
 // samples that reached the audio output.
 //
 // Chromium renders the page's own Web Audio graph, but offline. The two clocks are simulated, so
