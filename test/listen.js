@@ -76,6 +76,22 @@
       context.state = "suspended";
     },
 
+    // A browser that asks the person first can take any time to refuse.
+    refuse_copies_after(milliseconds) {
+      const refusal = new DOMException("Write permission denied.", "NotAllowedError");
+      document.execCommand = () => false;
+      navigator.clipboard.writeText = () =>
+        new Promise((_, refuse) => setTimeout(() => refuse(refusal), milliseconds));
+    },
+
+    expect_link(beginning) {
+      if (!location.hash.startsWith(`#${beginning}`)) throw new Error(`the link is "${location.hash}"`);
+    },
+
+    expect_text(wanted) {
+      if (!document.body.textContent.includes(wanted)) throw new Error(`nothing says "${wanted}"`);
+    },
+
     expect_count(wanted) {
       const shown = document.querySelector(".count.now")?.textContent;
       if (shown !== wanted) throw new Error(`the playhead is on ${shown}, and not ${wanted}`);
@@ -90,6 +106,7 @@
       await steps[step](argument);
     }
 
+    if (!context) return new Blob([]);
     const output = await context.startRendering();
     return new Blob([output.getChannelData(0), output.getChannelData(1)]);
   }

@@ -1,0 +1,26 @@
+#!/usr/bin/env python3
+"""Checks "Copy a link" in a browser that won't copy, which a page test can't simulate."""
+import unittest
+
+from driver import DUET, record
+
+CELL = "Bass on bar 2, beat 4"
+EDITED = "B-s-------------b-S---------b---"
+
+
+class Link(unittest.TestCase):
+    def test_a_link_that_cant_be_copied_is_put_in_the_address_bar(self):
+        record([
+            ("refuse_copies_after", 0), ("click", "Copy a link"), ("wait", 100),
+            ("expect_text", "it's in the address bar"), ("expect_link", DUET),
+        ])
+
+    def test_a_late_refusal_keeps_what_was_written_meanwhile(self):
+        record([
+            ("refuse_copies_after", 1000), ("click", "Copy a link"), ("click", CELL), ("wait", 1100),
+            ("expect_link", EDITED),
+        ])
+
+
+if __name__ == "__main__":
+    unittest.main()
