@@ -21,6 +21,14 @@ class Link(unittest.TestCase):
             ("expect_link", EDITED),
         ])
 
+    def test_a_refusal_leaves_the_score_alone_after_each_kind_of_change(self):
+        for change in ["Slap on bar 1, beat 4", "Accent on bar 2, beat 1", "Pin A", "Ask again", "Undo"]:
+            with self.subTest(change):
+                record([
+                    ("refuse_copies_after", 1000), ("click", "Copy a link"), ("click", change),
+                    ("expect_score_to_last", 1100), ("expect_text", "it's in the address bar"),
+                ])
+
 
 if __name__ == "__main__":
     unittest.main()

@@ -84,6 +84,14 @@
         new Promise((_, refuse) => setTimeout(() => refuse(refusal), milliseconds));
     },
 
+    async expect_score_to_last(milliseconds) {
+      const score = () => document.querySelector(".score").innerHTML;
+      const before = score();
+      await steps.wait(milliseconds);
+      await new Promise(requestAnimationFrame);
+      if (score() !== before) throw new Error("the score changed by itself");
+    },
+
     expect_link(beginning) {
       if (!location.hash.startsWith(`#${beginning}`)) throw new Error(`the link is "${location.hash}"`);
     },
