@@ -39,19 +39,10 @@ pub fn save(piece: Piece, changed_from: Piece?) {
   drop_link()
 }
 
+pub fn link_to(piece: Piece) -> Text { "{window.location.href.cut('#').0}#{piece.code()}" }
+
 pub fn go_to_link(piece: Piece) { router.replace("#{piece.code()}") }
 
 pub fn drop_link() {
   if @has_link { router.replace("#") }
-}
-
-pub action copy_link(piece: Piece) {
-  skip if running
-
-  if await Clipboard.write("{window.location.href.cut('#').0}#{piece.code()}") {
-    toasts.show("Copied a link to this duet.", kind: :success)
-  } else {
-    go_to_link(piece)
-    toasts.show("This browser wouldn't copy the link, so it's in the address bar.")
-  }
 }

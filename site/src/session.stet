@@ -34,7 +34,7 @@ var history = undo.History<Version>.new()
 // The dial that made the latest change, if one did.
 var turning: Dial? = none
 
-pub live piece = @version.piece
+live piece = @version.piece
 pub live current = @piece.duet
 pub live tempo = @piece.tempo
 pub live can_undo = @history.can_undo()
@@ -116,6 +116,18 @@ pub fn go_back() {
 pub fn go_forward() {
   before = copy @version
   if @history.redo(edit @version) { settle(before) }
+}
+
+pub action copy_link() {
+  skip if running
+
+  if await Clipboard.write(keeping.link_to(@piece)) {
+    toasts.show("Copied a link to this duet.", kind: :success)
+  } else {
+    // This opens the link, so it has to be to the piece as it is after the wait.
+    keeping.go_to_link(@piece)
+    toasts.show("This browser wouldn't copy the link, so it's in the address bar.")
+  }
 }
 
 fn write(step: Step, stroke: Stroke) { set_pattern(@current.pattern.with_stroke(step, stroke)) }

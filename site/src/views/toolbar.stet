@@ -95,7 +95,7 @@ view PageTools() {
   var shows_help = false
 
   <div class="group page-tools">
-    <IconButton title="Copy a link" on.click={keeping.copy_link(session.piece)}>
+    <IconButton title="Copy a link" on.click={session.copy_link()}>
       <Icon name={icons.link}/>
     </IconButton>
     <IconButton
