@@ -1,5 +1,6 @@
 import ./helpers { pattern_of, phrase_of, written }
 import ./hits { knocks_of }
+import ./labels { Labels }
 import ./pattern { Stroke }
 import ./piece { Piece }
 
@@ -129,5 +130,23 @@ test "asking again changes the knocks, if there's an unpinned knock and an unuse
 
     expect knocks_of(next).sorted_by(knock => knock.step) != knocks
     duet = next
+  }
+}
+
+test "after any changes, two brackets share a letter just when they're on the same figure" (
+  pattern: Pattern,
+  mood: Mood,
+  moves: List<Move>,
+) {
+  var duet = after(Duet(pattern, mood), :flip_pin(0))
+  for move in moves {
+    duet = after(duet, move) catch _ { continue }
+  }
+
+  brackets = Labels.of(duet).brackets
+  for one in brackets {
+    for other in brackets {
+      expect (one.label.letter == other.label.letter) == (one.place.sounds == other.place.sounds)
+    }
   }
 }

@@ -40,3 +40,16 @@ test "an open space is three rests or more" {
   expect spaces.map(space => (space.start, space.end)) == [(0, 3), (7, 10), (11, 16), (17, 32)]
   expect find_open_spaces(pattern_of("bs".repeat(16))).is_empty()
 }
+
+test "if a group of strokes comes round again, a recurring figure is found" (pattern: Pattern) {
+  played = pattern.notation().lower_ascii()
+  var recurs = false
+  for start in 0..32 {
+    for end in start + 2..=min(start + 5, 32) {
+      is_group = played[start] != '-' and played[end - 1] != '-'
+      if is_group and played[end..].contains(played[start..end]) { recurs = true }
+    }
+  }
+
+  expect find_figures(pattern).any(it => it.sounds.size > 1 and it.places.size > 1) == recurs
+}
