@@ -23,7 +23,8 @@ pub fn Piece.code(self) -> Text {
   code
 }
 
-// Gives none if the text is damaged, or describes a duet that breaks a rule.
+// Gives none if the text isn't a code, or describes a duet that breaks a rule. A code that's been
+// cut between two replies is still a code.
 pub fn Piece.parse(code: Str) -> Piece? {
   claim never panics
 
