@@ -56,3 +56,14 @@ test "at least half of each reply's knocks are in gaps" (pattern: Pattern, mood:
     expect 2 * steps.count(step => pattern.strokes[step] == :rest) >= steps.size
   }
 }
+
+test "a square tenant comes in on e or a, if each beat and & is accented" {
+  crowded = answers("B-B-S-S-".repeat(4), Mood { talkativeness: 8, syncopation: 0 })
+  expect crowded.all(answer => answer.start % 2 == 1)
+  expect crowded.any(answer => answer.stroke_count() >= 2)
+}
+
+test "the tenant plays lone knocks freely, if each figure is a single stroke" {
+  sparse = answers("B-------".repeat(4), Mood { talkativeness: 6, syncopation: 5 })
+  expect sparse.map(answer => answer.stroke_count()) == [1, 1, 1, 1, 1, 1]
+}

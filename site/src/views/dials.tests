@@ -66,3 +66,46 @@ test "a needle points to the end that it's turned to" {
   expect needles[0].x < hubs[0].x - 40.0
   expect needles[1].x + needles[1].width > hubs[1].x + hubs[1].width + 40.0
 }
+
+// The step that each reply comes in on, and its number of knocks.
+fn replies(tab: BrowserTab) -> List<(Int, Int)> {
+  (part, steps) = (tenant_part(tab), knock_steps(tab))
+  starts = steps.filter(step => part[step] is 'B' | 'S')
+  starts.map(start => {
+    end = starts.first_where(other => other > start) else 32
+    (start, steps.count(step => start <= step < end))
+  })
+}
+
+test "a square, talkative tenant doesn't babble, however often it's asked" {
+  set_time_limit(120s)
+  tab = open_tab("/")
+  for button in ["Grooves", "Shave and a haircut"] { tab.click(button) }
+  tab.type("Talkativeness", "16")
+  tab.type("Syncopation", "0")
+  for presses in 0..=20 {
+    if presses > 0 { tab.press_in("Ask again", "enter") }
+    shown = replies(tab)
+    expect shown.filter(((start, _)) => start % 2 == 1) == []
+    expect shown.any(((_, knocks)) => knocks >= 2)
+    for bar in 0..2 {
+      expect shown.count(((start, knocks)) => knocks == 1 and start / 16 == bar) <= 1
+    }
+
+    expect knock_steps(tab).size < 16
+  }
+}
+
+test "pins stay where the tenant wouldn't come in, and count as its lone knocks" {
+  tab = open_tab(
+    "/#B-SSB-SSB-SS----B-SSB-SSB-SSB-SS.88.16.5.0.p8_12_12_16_8.p0_4_5_6_0.p4_8_9_10_7"
+  )
+  pins: List<(Int, Int)> = [(5, 1), (9, 1), (12, 3)]
+  expect replies(tab) == pins and tab.count(css(".answer[aria-pressed=true]")) == 3
+  tab.type("Syncopation", "0")
+  expect replies(tab) == pins
+  tab.type("Syncopation", "5")
+  shown = replies(tab)
+  expect shown.size == 4 and shown[..3] == pins
+  expect shown[3].0 >= 16 and shown[3].1 == 1
+}
