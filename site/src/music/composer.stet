@@ -24,38 +24,71 @@ const per_touching_reply = 30
 
 type Idea { reply: Reply, appeal: Int }
 
-// Proposes replies to go beside the pinned ones, taking the most appealing that still fits until
-// the tenant runs out of knocks or room.
-pub fn propose(pattern: Pattern, mood: Mood, pinned: [Reply]) -> List<Reply> {
-  var ideas = ideas_for(pattern, mood)
-  var chosen: List<Reply> = copy pinned
+// Proposes replies to go beside those that the part begins with, which are its pins and any opening
+// from `something_new`. It takes the most appealing that still fits, until none does.
+pub fn propose(pattern: Pattern, mood: Mood, begun: [Reply]) -> List<Reply> {
+  var ideas = ideas_beside(begun.filter(reply => reply.is_pinned), pattern, mood)
+  var chosen: List<Reply> = copy begun
   loop {
-    knocks_left = mood.talkativeness - count_knocks(chosen)
-    ideas.retain(idea => fits(idea.reply, chosen, knocks_left))
-    best = ideas.max_by(idea => idea.appeal - crowding(idea.reply, chosen)) else break
+    ideas.retain(idea => fits(idea.reply, chosen, mood))
+
+    // A longer reply comes first, or lone knocks could use up its room.
+    needs_longer = chosen.all(is_lone)
+    best = ideas.max_by(idea => {
+      (needs_longer and not is_lone(idea.reply), idea.appeal - crowding(idea.reply, chosen))
+    }) else break
+
     chosen.push(best.reply)
   }
 
-  chosen[pinned.size..]
+  chosen[begun.size..]
 }
 
-// The most appealing reply that fits beside the pinned ones and has a knock that `part` lacks.
-// `part` has the tenant's sound for each step.
+// The most appealing reply that a part could open with beside the pinned ones, and that has a knock
+// that `part` lacks. `part` has the tenant's sound for each step.
 pub fn something_new(pattern: Pattern, mood: Mood, pinned: [Reply], part: [Sound]) -> Reply? {
-  knocks_left = mood.talkativeness - count_knocks(pinned)
-  ideas = ideas_for(pattern, mood).filter(idea => {
+  ideas = ideas_beside(pinned, pattern, mood)
+  openings = ideas.filter(idea => {
     answer = idea.reply.answer
-    fits(idea.reply, pinned, knocks_left)
-      and answer.stroke_steps().any(step => answer.sound_at(step) != part[step])
+    answer.stroke_steps().any(step => answer.sound_at(step) != part[step])
+      and leaves_room_for_longer(idea.reply, ideas, pinned, mood)
   })
 
-  ideas.max_by(idea => idea.appeal - crowding(idea.reply, pinned))?.reply
+  openings.max_by(idea => idea.appeal - crowding(idea.reply, pinned))?.reply
 }
 
-fn fits(reply: Reply, chosen: [Reply], knocks_left: Int) -> Bool {
-  reply.knock_count() <= knocks_left
-    and chosen.all(other => other.answer.is_apart_from(reply.answer))
+// Whether a part with this opening can have a reply of two or more knocks, if any part can.
+fn leaves_room_for_longer(opening: Reply, ideas: [Idea], pinned: [Reply], mood: Mood) -> Bool {
+  if not is_lone(opening) or not pinned.all(is_lone) { return true }
+  longer = ideas.filter(idea => not is_lone(idea.reply))
+  longer.is_empty() or longer.any(idea => fits(opening, pinned + [idea.reply], mood))
 }
+
+// The ideas that fit beside the pins. A square tenant comes in on a beat or an "&", unless that
+// would leave it silent.
+fn ideas_beside(pinned: [Reply], pattern: Pattern, mood: Mood) -> List<Idea> {
+  ideas = ideas_for(pattern, mood).filter(idea => fits(idea.reply, pinned, mood))
+  if mood.syncopation >= max_syncopation / 2 { return ideas }
+  square = ideas.filter(idea => idea.reply.answer.start % steps_per_beat is 0 | 2)
+  if square.is_empty() and pinned.is_empty() { ideas } else { square }
+}
+
+fn fits(reply: Reply, chosen: [Reply], mood: Mood) -> Bool {
+  count_knocks(chosen) + reply.knock_count() <= mood.talkativeness
+    and chosen.all(other => other.answer.is_apart_from(reply.answer))
+    and not is_babble(reply, chosen)
+}
+
+// Beside a longer reply, a second lone knock in a bar makes the figures hard to hear.
+fn is_babble(reply: Reply, chosen: [Reply]) -> Bool {
+  is_lone(reply)
+    and not chosen.all(is_lone)
+    and chosen.any(other => is_lone(other) and bar_of(other) == bar_of(reply))
+}
+
+fn is_lone(reply: Reply) -> Bool { reply.knock_count() == 1 }
+
+fn bar_of(reply: Reply) -> Int { reply.answer.start / steps_per_bar }
 
 // Tries each figure, whole and shortened, on every step.
 fn ideas_for(pattern: Pattern, mood: Mood) -> List<Idea> {
@@ -107,7 +140,7 @@ fn doubled_strokes(answer: Phrase, pattern: Pattern) -> Int {
 // so without some help, a plain quote would be rare.
 fn substance(reply: Reply, figure: Figure) -> Int {
   var appeal = per_knock * reply.knock_count()
-  if reply.knock_count() == 1 { appeal -= lone_knock }
+  if is_lone(reply) { appeal -= lone_knock }
   if reply.treatment() != :shortened { appeal += whole_figure }
   if reply.treatment() == :quoted { appeal += exact_quote }
   if figure.places.size > 1 { appeal += recurring_figure }
@@ -148,7 +181,7 @@ fn whim(answer: Phrase, mood: Mood) -> Int {
 fn crowding(reply: Reply, chosen: [Reply]) -> Int {
   answer = reply.answer
   uses = chosen.count(other => other.source.sounds == reply.source.sounds)
-  in_bar = chosen.count(other => other.answer.start / steps_per_bar == answer.start / steps_per_bar)
+  in_bar = chosen.count(other => bar_of(other) == bar_of(reply))
   touching =
     chosen.count(other => other.answer.end() == answer.start or answer.end() == other.answer.start)
   per_earlier_use * uses + per_reply_in_bar * in_bar + per_touching_reply * touching

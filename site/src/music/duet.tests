@@ -109,7 +109,21 @@ fn unused_gaps(duet: Duet) -> List<Int> {
     duet.pattern.strokes[step] == :rest
       and not duet.pins().any(pin => pin.answer.covers(step))
       and not knocks_of(duet).any(knock => knock.step == step)
+      and may_knock_alone(duet, step)
   })
+}
+
+// Whether the rules of composing allow a lone knock here, beside any longer reply that's needed.
+fn may_knock_alone(duet: Duet, step: Int) -> Bool {
+  if duet.mood.syncopation <= 4 and step % 2 == 1 { return false }
+  longer = duet.replies.filter(reply => reply.knock_count() > 1)
+  if longer.is_empty() { return true }
+  if duet.pins().any(pin => pin.knock_count() == 1 and pin.answer.start / 16 == step / 16) {
+    return false
+  }
+
+  knocks_left = duet.mood.talkativeness - count_knocks(duet.pins())
+  longer.any(it => it.is_pinned or (it.knock_count() < knocks_left and not it.answer.covers(step)))
 }
 
 test "asking again changes the knocks, if there's an unpinned knock and an unused gap for it" (
