@@ -132,3 +132,12 @@ test "the rules hold with few knocks to spare, on each side of the syncopation's
   mood = Mood { talkativeness: each(1, 2, 3, 5), syncopation: each(0, 4, 5, 10) }
   expect_rules_through_asking(Duet(pattern_of(each(Ground.all).notation), mood), 6)
 }
+
+test "when no whim changes the answer, Ask again may open with a lone knock, and goes on from it" {
+  (notation, talkativeness) = each(
+    ("BBBB --BB BBBB BBBB -BBB BBBB BB-B BBBB", 3),
+    ("B-B- BBBB B-BB BBBB B-B- BBBB BBBB B-BB", 4),
+  )
+
+  expect_rules_through_asking(Duet(pattern_of(notation), Mood { talkativeness, syncopation: 0 }), 4)
+}
