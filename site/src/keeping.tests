@@ -1,5 +1,5 @@
 import test_tabs { BrowserTab, css, open_blank_tab, open_tab, role }
-import ./reading { first_pattern, is_still_pinned, player_part, reply_b, tenant_part }
+import ./reading { first_answer, first_pattern, is_still_pinned, player_part, reply_b, tenant_part }
 
 with test_tabs
 
@@ -134,4 +134,28 @@ test "a save that can't be read is kept, for a version of the page that can" {
   tab.visit("/")
   tab.type("Tempo", "60")
   expect tab.stored(:local, "shelf") == `{"codes":["nonsense"]}` and earlier_duets(tab) == []
+}
+
+test "a copied link opens its duet when it's whole, and is refused wherever it's cut" {
+  set_time_limit(180s)
+  tab = open_tab("/")
+  tab.press_in("Pin C shifted, on bar 1, beat 4e", "enter")
+  tab.press_in("Copy a link", "enter")
+  whole = tab.copied()?.cut('#').1 else panic("no link was copied")
+
+  friend = open_tab("/", browser: "friend")
+  friend.type("Tempo", "60")
+  for size in reverse 1..whole.size {
+    friend.visit("/#{whole[..size]}")
+    expect friend.count(css(".toast"), showing: "That link is damaged") == 1
+    expect friend.value("Tempo") == "60"
+    friend.press_in(css(".toast button"), "enter")
+    expect friend.count(css(".toast")) == 0
+  }
+
+  friend.reload()
+  expect friend.value("Tempo") == "60" and earlier_duets(friend) == []
+  friend.visit("/#{whole}")
+  expect tenant_part(friend) == first_answer and friend.value("Tempo") == "88"
+  expect friend.texts(css(".answer[aria-pressed=true]")) == ["C shifted"]
 }
