@@ -4,6 +4,7 @@ import json { Json }
 import router
 import storage
 import widgets/toasts
+import ./music/links
 import ./music/piece { Piece }
 
 // The pieces that were in the slot until a different piece took it, oldest first.
@@ -16,7 +17,7 @@ live shelf = storage.slot("shelf", Shelf {})
 pub live saved = Piece.parse(@slot.value)
 pub live earlier = @shelf.value.codes.filter_map(code => Piece.parse(code))
 pub live has_link = not router.fragment().is_empty()
-pub live linked = Piece.parse(router.fragment())
+pub live linked = links.open(router.fragment())
 
 // A piece replaces only the version that it was changed from. Anything else in the slot goes on
 // the shelf first, even if it can't be read. If that fails, the page says so and saves nothing.
@@ -39,9 +40,9 @@ pub fn save(piece: Piece, changed_from: Piece?) {
   drop_link()
 }
 
-pub fn link_to(piece: Piece) -> Text { "{window.location.href.cut('#').0}#{piece.code()}" }
+pub fn link_to(piece: Piece) -> Text { "{window.location.href.cut('#').0}#{links.write(piece)}" }
 
-pub fn go_to_link(piece: Piece) { router.replace("#{piece.code()}") }
+pub fn go_to_link(piece: Piece) { router.replace("#{links.write(piece)}") }
 
 pub fn drop_link() {
   if @has_link { router.replace("#") }
