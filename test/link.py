@@ -1,5 +1,6 @@
 #!/usr/bin/env python3
 """Checks "Copy a link" in a browser that won't copy, which a page test can't simulate."""
+import re
 import unittest
 
 from driver import DUET, record
@@ -12,13 +13,13 @@ class Link(unittest.TestCase):
     def test_a_link_that_cant_be_copied_is_put_in_the_address_bar(self):
         record([
             ("refuse_copies_after", 0), ("click", "Copy a link"), ("wait", 100),
-            ("expect_text", "it's in the address bar"), ("expect_link", DUET),
+            ("expect_text", "it's in the address bar"), ("expect_link", re.escape(f"n{len(DUET)}.{DUET}")),
         ])
 
     def test_a_late_refusal_keeps_what_was_written_meanwhile(self):
         record([
             ("refuse_copies_after", 1000), ("click", "Copy a link"), ("click", CELL), ("wait", 1100),
-            ("expect_link", EDITED),
+            ("expect_link", rf"n\d+\.{EDITED}"),
         ])
 
     def test_a_refusal_leaves_the_score_alone_after_each_kind_of_change(self):

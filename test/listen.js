@@ -92,8 +92,9 @@
       if (score() !== before) throw new Error("the score changed by itself");
     },
 
+    // `beginning` is a regular expression.
     expect_link(beginning) {
-      if (!location.hash.startsWith(`#${beginning}`)) throw new Error(`the link is "${location.hash}"`);
+      if (!location.hash.match(`^#${beginning}`)) throw new Error(`the link is "${location.hash}"`);
     },
 
     expect_text(wanted) {

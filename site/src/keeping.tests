@@ -159,3 +159,15 @@ test "a copied link opens its duet when it's whole, and is refused wherever it's
   expect tenant_part(friend) == first_answer and friend.value("Tempo") == "88"
   expect friend.texts(css(".answer[aria-pressed=true]")) == ["C shifted"]
 }
+
+test "an earlier duet's link in the address bar is refused once it's cut" {
+  tab = open_tab("/")
+  tab.type("Tempo", "60")
+  tab.visit(link)
+  tab.type("Tempo", "70")
+  choose(tab, "Earlier duet 1, at 60 bpm")
+  address = tab.address()
+  expect open_tab(address, browser: "friend").value("Tempo") == "60"
+  other = open_tab(address.cut_last('.').0, browser: "other")
+  expect other.value("Tempo") == "88" and other.has_text(css(".toast"), "That link is damaged")
+}

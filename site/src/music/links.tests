@@ -17,3 +17,8 @@ test "a link opens its piece when it's whole, and nothing when it's cut" (
   expect open(link) == piece
   for size in 0..link.size { expect open(link[..size]) is none }
 }
+
+test "a link in the older form opens as it did, even if it's cut between two replies" {
+  older = "B-s-------------b-S-------------.50.4.5.0.p0_3_5_8_0" + each("", ".16_19_23_24_18")
+  expect open(older)?.code() == older
+}
