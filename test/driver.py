@@ -1,5 +1,6 @@
 """Takes steps on the built page in Chromium, for the scripts beside this file."""
 import array
+import contextlib
 import functools
 import http.server
 import json
@@ -14,7 +15,6 @@ import threading
 import urllib.parse
 
 SITE = pathlib.Path(os.environ["SITE"])
-LISTENER = pathlib.Path(__file__).with_name("listen.js")
 
 # This isn't the synthesizer's rate, as it isn't on most devices.
 RATE = 48_000
@@ -27,10 +27,10 @@ class Handler(http.server.SimpleHTTPRequestHandler):
     def do_GET(self):
         if self.path.startswith("/?"):
             page = (SITE / "index.html").read_bytes()
-            listener = b'<script src="/listen.js"></script>'
-            self.reply("text/html", page.replace(b"<script", listener + b"<script", 1))
-        elif self.path == "/listen.js":
-            self.reply("text/javascript", LISTENER.read_bytes())
+            steps = b'<script src="/steps.js"></script>'
+            self.reply("text/html", page.replace(b"<script", steps + b"<script", 1))
+        elif self.path == "/steps.js":
+            self.reply("text/javascript", self.server.script.read_bytes())
         else:
             super().do_GET()
 
@@ -61,23 +61,45 @@ def start_chromium(address, profile):
     return subprocess.Popen([program, *flags, address], stderr=subprocess.DEVNULL, start_new_session=True)
 
 
+@contextlib.contextmanager
+def visits(script):
+    """Serves the page with a script ahead of it, and yields a function that visits it.
+
+    Each visit starts Chromium on the same profile. When the script reports, Chromium is sent `ending`.
+    """
+    server = http.server.ThreadingHTTPServer(("127.0.0.1", 0), functools.partial(Handler, directory=SITE))
+    server.script = pathlib.Path(__file__).with_name(script)
+    server.reports = queue.Queue()
+    threading.Thread(target=server.serve_forever, daemon=True).start()
+
+    def visit(plan, link="", ending=signal.SIGKILL):
+        query = urllib.parse.urlencode({"plan": json.dumps(plan)})
+        browser = start_chromium(f"http://127.0.0.1:{server.server_port}/?{query}#{link}", profile)
+        try:
+            path, body = server.reports.get(timeout=90)
+            if ending != signal.SIGKILL:
+                browser.send_signal(ending)
+                browser.wait(timeout=60)
+        finally:
+            with contextlib.suppress(ProcessLookupError):
+                os.killpg(browser.pid, signal.SIGKILL)
+            browser.wait()
+
+        assert path != "/error", body.decode()
+        return body
+
+    with server, tempfile.TemporaryDirectory(ignore_cleanup_errors=True) as profile:
+        try:
+            yield visit
+        finally:
+            server.shutdown()
+
+
 def record(steps, timer_lateness=0, latency=0):
     """Takes the steps on the page, and returns the output's left and right samples."""
     seconds = 2 + sum(step[1] for step in steps if step[0] == "wait") // 1000
     plan = dict(steps=steps, seconds=seconds, rate=RATE, timer_lateness=timer_lateness, latency=latency)
-    query = urllib.parse.urlencode({"plan": json.dumps(plan)})
-    server = http.server.ThreadingHTTPServer(("127.0.0.1", 0), functools.partial(Handler, directory=SITE))
-    server.reports = queue.Queue()
-    threading.Thread(target=server.serve_forever, daemon=True).start()
-    with server, tempfile.TemporaryDirectory(ignore_cleanup_errors=True) as profile:
-        browser = start_chromium(f"http://127.0.0.1:{server.server_port}/?{query}#{DUET}", profile)
-        try:
-            path, body = server.reports.get(timeout=90)
-        finally:
-            os.killpg(browser.pid, signal.SIGKILL)
-            browser.wait()
-            server.shutdown()
+    with visits("listen.js") as visit:
+        samples = array.array("f", visit(plan, link=DUET))
 
-    assert path == "/samples", body.decode()
-    samples = array.array("f", body)
     return samples[: len(samples) // 2], samples[len(samples) // 2 :]
