@@ -9,7 +9,7 @@ from driver import visits
 
 # A duet and two earlier ones, as the page saved them when it used only localStorage.
 OLDER_SAVES = {
-    "piece": "B-ss----B--bS---B-ss--------S-s-.88.8.5.73.0_4_4_8_0",
+    "piece": "B-s-----------------------------.120.4.9.0.0_3_5_8_0",
     "shelf": {"codes": ["B---S---------------------------.60.0.5.0", "B-b-----------------------------.70.0.5.0"]},
 }
 EARLIER = ["Earlier duet 1, at 60 bpm", "Earlier duet 2, at 70 bpm"]
@@ -22,7 +22,7 @@ ARRIVE = [("wait", 2000), ("look", None)]
 def browser_with_older_saves():
     """Yields a function that opens the page, takes some steps, kills Chromium and returns the looks."""
     with visits("visit.js") as visit:
-        visit(dict(stored=OLDER_SAVES, steps=[("wait", 500)]), ending=signal.SIGTERM)
+        visit(dict(stored=OLDER_SAVES, steps=[("wait", 500)]), ending=signal.SIGINT)
         yield lambda steps: json.loads(visit(dict(stored={}, steps=steps)))
 
 
@@ -33,9 +33,29 @@ class Kill(unittest.TestCase):
             steps += [("wait", 3000), ("click", f"Bass on bar 2, beat {beat}")]
 
         with browser_with_older_saves() as visit:
-            before = visit(steps + [("wait", 1950)])
-            self.assertEqual(before, [dict(pattern="B-ss----B--bS---B-ss--------S-s-", earlier=EARLIER)])
-            self.assertEqual(visit(ARRIVE), [dict(pattern="B-ss----B--bS---B-ssb-b-b-b-S-s-", earlier=EARLIER)])
+            [before] = visit(steps + [("wait", 1950)])
+            [after] = visit(ARRIVE)
+
+        self.assertEqual((before["pattern"], before["earlier"]), ("B-s-----------------------------", EARLIER))
+        self.assertEqual((after["pattern"], after["earlier"]), ("B-s-----------------b-b-b-b-----", EARLIER))
+
+    def test_each_kind_of_change_outlasts_a_kill_one_after_another(self):
+        changes = [
+            [("click", "Pin A"), ("click", "Ask again")],
+            [("slide", ("Tempo", 100)), ("slide", ("Syncopation", 2)), ("click", "Undo")],
+            [("go", "S-S-----------------------------.99.4.5.0"), ("click", "Accent on bar 1, beat 1")],
+            [("click", "Grooves"), ("click", "Earlier duet 1"), ("slide", ("Talkativeness", 3))],
+        ]
+
+        with browser_with_older_saves() as visit:
+            left = None
+            for change in changes:
+                found, changed = visit(ARRIVE + change + [("look", None), ("wait", 1800)])
+                self.assertEqual(found, left or found)
+                self.assertNotEqual(changed, found)
+                left = changed
+
+            self.assertEqual(visit(ARRIVE), [left])
 
 
 if __name__ == "__main__":
