@@ -6,34 +6,42 @@ import storage
 import widgets/toasts
 import ./music/links
 import ./music/piece { Piece }
+import ./saves { Saves }
 
-// The pieces that were in the slot until a different piece took it, oldest first.
+// This is the one area that outlasts a killed browser.
+live slot = storage.slot("saves", Saves {}, area: :unsent)
+
+// The page used to save in these two. They're only read now, and the first save takes a copy.
 data Shelf { codes: List<Text> = [] }
 Shelf is Json
 
-live slot = storage.slot<Text>("piece", "")
-live shelf = storage.slot("shelf", Shelf {})
+live older_piece = storage.slot<Text>("piece", "")
+live older_shelf = storage.slot("shelf", Shelf {})
 
-pub live saved = Piece.parse(@slot.value)
-pub live earlier = @shelf.value.codes.filter_map(code => Piece.parse(code))
+// Nothing is written as the page opens, since what a kill has taken may not have come back yet.
+live kept = with_older(@slot.value, @older_piece.found, @older_shelf.value.codes)
+live earlier_codes = @kept.earlier
+
+pub live saved = Piece.parse(@kept.latest else "")
+pub live earlier = @earlier_codes.filter_map(code => Piece.parse(code))
 pub live has_link = not router.fragment().is_empty()
 pub live linked = links.open(router.fragment())
 
-// A piece replaces only the version that it was changed from. Anything else in the slot goes on
-// the shelf first, even if it can't be read. If that fails, the page says so and saves nothing.
-pub fn save(piece: Piece, changed_from: Piece?) {
-  code = piece.code()
-  @slot.read_again()  // A frozen tab isn't told of what others save.
-  if @slot.value != "" and (@saved is none or (@saved != changed_from and @saved != piece)) {
-    displaced = copy @slot.value
-    @shelf.change(it => if not it.codes.has(displaced) { it.codes.push(displaced) })
-    if @shelf.has_failed { return }
-    if @saved is not none { toasts.show("Your earlier duet is kept under Grooves.") }
-  }
+fn with_older(take all: Saves, latest: Text?, codes: [Text]) -> Saves {
+  all.inherit(latest, codes)
+  all
+}
 
-  @slot.change(it => it = copy code)
-  if not @slot.has_failed and changed_from is some(replaced) and @earlier.has(replaced) {
-    @shelf.change(it => it.codes.retain(kept => Piece.parse(kept) != replaced))
+// If it fails, the page says so, and the slot holds the change until a later save works.
+pub fn save(piece: Piece, changed_from: Piece?) {
+  (latest, codes) = (copy @older_piece.found, copy @older_shelf.value.codes)
+  displaced = @slot.change(it => {
+    it.inherit(latest, codes)
+    it.save(piece.code(), changed_from?.code())
+  })
+
+  if displaced is some(code) and Piece.parse(code) is not none {
+    toasts.show("Your earlier duet is kept under Grooves.")
   }
 
   // A link stops describing the piece once that's changed.

@@ -133,7 +133,8 @@ test "a save that can't be read is kept, for a version of the page that can" {
   tab.store(:local, "piece", `"nonsense"`)
   tab.visit("/")
   tab.type("Tempo", "60")
-  expect tab.stored(:local, "shelf") == `{"codes":["nonsense"]}` and earlier_duets(tab) == []
+  expect json.decode<Saves>(tab.stored(:unsent, "saves") else "").earlier == ["nonsense"]
+  expect earlier_duets(tab) == []
 }
 
 test "a copied link opens its duet when it's whole, and is refused wherever it's cut" {
@@ -170,4 +171,50 @@ test "an earlier duet's link in the address bar is refused once it's cut" {
   expect open_tab(address, browser: "friend").value("Tempo") == "60"
   other = open_tab(address.cut_last('.').0, browser: "other")
   expect other.value("Tempo") == "88" and other.has_text(css(".toast"), "That link is damaged")
+}
+
+// A duet at 100 bpm and two earlier ones, as the page saved them before it had its present slot.
+fn open_with_older_saves() -> BrowserTab {
+  tab = open_blank_tab()
+  tab.store(:local, "piece", json.encode(older_code("S", 100)))
+  tab.store(:local, "shelf", json.encode(Shelf {
+    codes: [older_code("B", 60), older_code("s", 70)],
+  }))
+
+  tab.visit("/")
+  tab
+}
+
+fn older_code(stroke: Str, tempo: Int) -> Text { "{stroke}{"-".repeat(31)}.{tempo}.0.5.0" }
+
+const older_titles: List<Text> = ["Earlier duet 1, at 60 bpm", "Earlier duet 2, at 70 bpm"]
+
+test "the older page's saves are all there, and don't come back once they're changed" {
+  set_time_limit(120s)
+  tab = open_with_older_saves()
+  expect tab.value("Tempo") == "100" and earlier_duets(tab) == older_titles
+  expect tab.stored(:unsent, "saves") is none
+  tab.type("Tempo", "101")
+  tab.reload()
+  expect tab.value("Tempo") == "101" and earlier_duets(tab) == older_titles
+
+  choose(tab, "Earlier duet 1, at 60 bpm")
+  tab.type("Tempo", "61")
+  tab.reload()
+  expect earlier_duets(tab) == ["Earlier duet 1, at 70 bpm", "Earlier duet 2, at 101 bpm"]
+}
+
+test "what a tab that's still on the older page saves is listed, and displaces nothing" {
+  set_time_limit(120s)
+  tab = open_with_older_saves()
+  tab.type("Tempo", "101")
+  for tempo in [110, 111] {
+    tab.store(:local, "piece", json.encode(older_code("S", tempo)))
+  }
+
+  titles = older_titles + ["Earlier duet 3, at 111 bpm"]
+  expect tab.value("Tempo") == "101" and earlier_duets(tab) == titles
+  tab.type("Tempo", "102")
+  tab.reload()
+  expect tab.value("Tempo") == "102" and earlier_duets(tab) == titles
 }

@@ -4,6 +4,7 @@ import json
 import random
 import test_tabs { BrowserTab, open_tab }
 import ./music/grooves { Groove }
+import ./saves { Saves }
 
 with test_tabs
 
@@ -38,9 +39,7 @@ fn random_moves(seed: Int, count: Int) -> List<(Int, Move)> {
   moves
 }
 
-fn all_stored_text(tab: BrowserTab) -> Text {
-  tab.stored_keys(:local).filter_map(key => tab.stored(:local, key)).join(" ")
-}
+fn stored(tab: BrowserTab) -> Saves { json.decode<Saves>(tab.stored(:unsent, "saves") else "\{}") }
 
 fn expect_nothing_lost_through(moves: [(Int, Move)]) {
   tabs = [open_tab("/"), open_tab("/")]
@@ -58,16 +57,18 @@ fn expect_nothing_lost_through(moves: [(Int, Move)]) {
       :open_link(groove) => tab.visit("/#{groove.notation}.60.0.5.0")
       :miss_a_save(groove) => {
         // It's this test that writes over the saved duet here, and not the page.
-        latest.retain((_, code) => json.encode(code) != tab.stored(:local, "piece"))
-        tab.store(:local, "piece", "\"{groove.notation}.{90 + turn}.0.5.0\"", is_heard: false)
+        before = stored(tab)
+        latest.retain((_, code) => code != before.latest)
+        missed = Saves { ..before, latest: "{groove.notation}.{90 + turn}.0.5.0" }
+        tab.store(:unsent, "saves", json.encode(missed), is_heard: false)
       }
     }
 
-    code = json.decode<Text>(tab.stored(:local, "piece") else continue)
+    after = stored(tab)
+    code = after.latest else continue
     if move is :change { expect code.contains(".{90 + turn}.") }
     latest[code[..32]] = code
-    stored = all_stored_text(tab)
-    expect latest.values().filter(it => not stored.contains(it)) == []
+    expect latest.values().filter(it => it != code and not after.earlier.has(it)) == []
   }
 }
 

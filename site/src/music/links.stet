@@ -50,6 +50,4 @@ proof fn cuts_have_no_code(code: Str, cut: Str) {
 }
 
 // A whole link gives back its code.
-pub proof fn whole_links_are_read(code: Str) {
-  claim code_in(with_size(code)) == code
-}
+pub proof fn whole_links_are_read(code: Str) { claim code_in(with_size(code)) == code }
