@@ -1,13 +1,11 @@
 import icons { Icon }
-import widgets/menus
-import ../keeping
-import ../music/grooves { Groove }
 import ../music/hits { Drummer, strokes_of }
 import ../music/pattern { Pattern }
 import ../music/tempo { fastest, slowest }
 import ../session
 import ../sound/wav { wav_of }
 import ../transport
+import ./grooves { Grooves }
 import ./help { Help }
 
 pub view Toolbar() {
@@ -60,20 +58,7 @@ view RecordButton() {
 
 view PatternTools() {
   <div class="group pattern-tools">
-    <menus.Menu>
-      view label() { "Grooves" <Icon name={icons.chevron_down}/> }
-      for groove in Groove.all {
-        <menus.MenuItem on.click={session.set_pattern(groove.pattern())}>
-          {groove.title}
-        </menus.MenuItem>
-      }
-      if not keeping.earlier.is_empty() { <hr/> }
-      for i, piece in keeping.earlier key i {
-        <menus.MenuItem on.click={keeping.go_to_link(piece)}>
-          "Earlier duet {i + 1}, at {piece.tempo} bpm"
-        </menus.MenuItem>
-      }
-    </menus.Menu>
+    <Grooves/>
     <button
       class="ghost"
       disabled={session.current.pattern.is_silent()}
