@@ -41,8 +41,8 @@ class Kill(unittest.TestCase):
 
     def test_each_kind_of_change_outlasts_a_kill_one_after_another(self):
         changes = [
-            [("click", "Pin A"), ("click", "Ask again")],
-            [("slide", ("Tempo", 100)), ("slide", ("Syncopation", 2)), ("click", "Undo")],
+            [("click", "Grooves"), ("click", "Delete earlier duet 2"), ("click", "Delete")],
+            [("click", "Pin A"), ("click", "Ask again"), ("slide", ("Tempo", 100)), ("slide", ("Syncopation", 2)), ("click", "Undo")],
             [("go", "S-S-----------------------------.99.4.5.0"), ("click", "Accent on bar 1, beat 1")],
             [("click", "Grooves"), ("click", "Earlier duet 1"), ("slide", ("Talkativeness", 3))],
         ]

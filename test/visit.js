@@ -59,7 +59,9 @@
 
   async function perform() {
     await until(() => all("button").length > 0);
-    for (const [step, argument] of plan.steps) await steps[step](argument);
+    for (const [step, argument] of plan.steps) {
+      await steps[step](argument).catch((error) => Promise.reject(`${step} ${argument}: ${error}`));
+    }
   }
 
   perform().then(

@@ -8,6 +8,8 @@ import ./music/links
 import ./music/piece { Piece }
 import ./saves { Saves }
 
+pub data Earlier { key code: Text, piece: Piece }
+
 // This is the one area that outlasts a killed browser.
 live slot = storage.slot("saves", Saves {}, area: :unsent)
 
@@ -23,7 +25,7 @@ live kept = with_older(@slot.value, @older_piece.found, @older_shelf.value.codes
 live earlier_codes = @kept.earlier
 
 pub live saved = Piece.parse(@kept.latest else "")
-pub live earlier = @earlier_codes.filter_map(code => Piece.parse(code))
+pub live earlier = @earlier_codes.filter_map(code => Earlier { code, piece: try Piece.parse(code) })
 pub live has_link = not router.fragment().is_empty()
 pub live linked = links.open(router.fragment())
 
@@ -46,6 +48,14 @@ pub fn save(piece: Piece, changed_from: Piece?) {
 
   // A link stops describing the piece once that's changed.
   drop_link()
+}
+
+pub fn delete(entry: Earlier) {
+  (latest, codes) = (copy @older_piece.found, copy @older_shelf.value.codes)
+  @slot.change(it => {
+    it.inherit(latest, codes)
+    it.delete_earlier(entry.code)
+  })
 }
 
 pub fn link_to(piece: Piece) -> Text { "{window.location.href.cut('#').0}#{links.write(piece)}" }

@@ -33,8 +33,15 @@ pub fn Saves.save(edit self, code: Text, changed_from: Text?) -> Text? {
   displaced
 }
 
+pub fn Saves.delete_earlier(edit self, code: Text) {
+  claim @latest == old @latest and @inherited == old @inherited
+  claim @earlier == (old @earlier).filter(kept => kept != code)
+
+  @earlier.retain(kept => kept != code)
+}
+
 // Takes in what the older page saved. Each code is taken just once, so it doesn't come back after
-// it's been changed, and a tab that's still running that page can't displace the latest.
+// it's been changed or deleted, and a tab that's still running that page can't displace the latest.
 pub fn Saves.inherit(edit self, latest: Text?, earlier: [Text]) {
   claim every code: Text {
     is_offered = latest == code or earlier.has(code)

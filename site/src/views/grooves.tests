@@ -1,5 +1,6 @@
 import json
-import test_tabs { BrowserTab, css, open_blank_tab }
+import test_tabs { BrowserTab, css, open_blank_tab, open_tab }
+import ../reading { first_answer, first_pattern, player_part, tenant_part }
 
 with test_tabs
 
@@ -21,13 +22,14 @@ fn open_with_earlier_duets() -> BrowserTab {
 // Opens the menu, and reads each miniature back in the pattern's notation.
 fn miniatures(tab: BrowserTab) -> List<Text> {
   tab.press_in("Grooves", "enter")
-  shown = List.filled_by(tab.count(css(".earlier")), row => {
-    miniature = ":nth-child({row + 1} of .earlier) .miniature"
-    List.filled_by(32, step => symbol(tab, "{miniature} [transform='translate({step})']")).join("")
-  })
-
+  rows = tab.count(css(".earlier"))
+  shown = List.filled_by(rows, row => miniature_in(tab, ":nth-child({row + 1} of .earlier)"))
   tab.press("escape")
   shown
+}
+
+fn miniature_in(tab: BrowserTab, box: Str) -> Text {
+  List.filled_by(32, step => symbol(tab, "{box} .mark[transform='translate({step})']")).join("")
 }
 
 fn symbol(tab: BrowserTab, mark: Str) -> Text {
@@ -42,4 +44,92 @@ test "each earlier duet shows its own pattern, and says it to a screen reader" {
   tab.click("Grooves")
   expect tab.attribute("Earlier duet 3, at 88 bpm", "aria-description")
     == "slap on bar 1, beat 1; accented slap on bar 1, beat 1e; bass on bar 1, beat 1&; accented bass on bar 1, beat 1a"
+}
+
+// The same, but saved by this page, with the first screen's duet as the latest.
+fn open_after_displacing() -> BrowserTab {
+  tab = open_blank_tab()
+  for pattern in patterns + [first_pattern] {
+    tab.visit("/#{pattern}.60.0.5.0")
+    tab.type("Tempo", "88")
+  }
+
+  tab
+}
+
+fn go_to_delete(tab: BrowserTab, number: Int) {
+  for button in ["Grooves", "Delete earlier duet {number}"] { tab.click(button) }
+}
+
+test "deleting asks first, and takes just that entry from every tab, for good" {
+  set_time_limit(180s)
+  tab = if each(true, false) { open_with_earlier_duets() } else { open_after_displacing() }
+  other = open_tab("/")
+  score = (player_part(tab), tenant_part(tab))
+  go_to_delete(tab, 2)
+  expect miniature_in(tab, "dialog") == patterns[1]
+  tab.click("Cancel")
+  expect miniatures(tab) == patterns
+
+  go_to_delete(tab, 2)
+  tab.click("Delete")
+  left: List<Text> = [patterns[0], patterns[2]]
+  for page in [tab, other] {
+    expect miniatures(page) == left and (player_part(page), tenant_part(page)) == score
+  }
+
+  other.type("Tempo", "70")
+  tab.reload()
+  expect miniatures(tab) == left and (player_part(tab), tenant_part(tab)) == score
+}
+
+test "the keys alone can delete an entry, and the page's shortcuts wait for the answer" {
+  tab = open_with_earlier_duets()
+  tab.press_in("Grooves", "enter")
+  for key in ["end", "up", "up"] { tab.press(key) }
+  expect tab.is_focused("Delete earlier duet 2")
+  for key in ["enter", "a", "escape"] { tab.press(key) }
+  expect tab.is_focused("Grooves") and tenant_part(tab) == first_answer
+
+  for key in ["enter", "end", "enter"] { tab.press(key) }
+  expect tab.is_focused("Cancel")
+  for key in ["tab", "space"] { tab.press(key) }
+  expect tab.is_focused("Grooves") and miniatures(tab) == patterns[..2]
+}
+
+test "an earlier duet that's on screen stays there when its entry is deleted" {
+  set_time_limit(120s)
+  tab = open_after_displacing()
+  for button in ["Grooves", "Earlier duet 3, at 88 bpm"] { tab.click(button) }
+  go_to_delete(tab, 3)
+  tab.click("Delete")
+  expect player_part(tab) == patterns[2] and miniatures(tab) == patterns[..2]
+}
+
+test "the entry that was asked about is deleted, whatever another tab does meanwhile" {
+  set_time_limit(120s)
+  tab = open_with_earlier_duets()
+  other = open_tab("/")
+  go_to_delete(tab, 2)
+  go_to_delete(other, 1)
+  other.click("Delete")
+  other.type("Tempo", "70")
+  tab.click("Delete")
+  for page in [tab, other] {
+    expect miniatures(page) == patterns[2..] and page.value("Tempo") == "70"
+  }
+}
+
+test "each miniature and its delete button fit the menu, on a phone and a laptop" {
+  set_time_limit(120s)
+  tab = open_with_earlier_duets()
+  width = each(320, 1280)
+  tab.resize(width, 800)
+  tab.click("Grooves")
+  expect not tab.overflows_horizontally(css("[role=menu]"))
+  pictures = tab.bounding_boxes(css(".miniature"))
+  for i, button in tab.bounding_boxes(css(".delete")) {
+    expect button.width >= 24.0 and button.x + button.width <= F64(width)
+    expect pictures[i].width >= 200.0 and not pictures[i].overlaps(button)
+  }
 }
