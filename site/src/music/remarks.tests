@@ -12,6 +12,8 @@ expect remark("bs".repeat(16)).ends_with("Could you leave me a gap?")
 expect remark("b-s") == "I heard no figure come round again. Thank you for the open space."
 
 expect remark("ss-- ---- b-s- ---- b-s- ---- b-s-")
-  == "I heard figure B 3 times through the wall. Thank you for the 4 open spaces."
+  == "I heard figure B three times through the wall. Thank you for the 4 open spaces."
 
 expect remark("bs--".repeat(8)).ends_with("You left no open spaces, so I've squeezed in.")
+
+expect remark("B-s-----".repeat(4)).starts_with("I heard figure A four times")
