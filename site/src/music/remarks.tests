@@ -1,5 +1,7 @@
 import ./helpers { pattern_of }
 import ./mood { Mood }
+import ./pattern { Pattern }
+import ./piece { Piece }
 
 fn remark(notation: Str, mood: Mood = Mood {}) -> Text {
   duet = Duet(pattern_of(notation), mood)
@@ -17,3 +19,19 @@ expect remark("ss-- ---- b-s- ---- b-s- ---- b-s-")
 expect remark("bs--".repeat(8)).ends_with("You left no open spaces, so I've squeezed in.")
 
 expect remark("B-s-----".repeat(4)).starts_with("I heard figure A four times")
+
+test "no digit is in the sentence that names a figure" (pattern: Pattern) {
+  expect not remark(pattern.notation()).cut('.').0.bytes.any(byte => byte.is_digit())
+}
+
+test "the count is in words, however many brackets a link's replies add to a figure" {
+  (replies, count) = each((1, "nine"), (5, "thirteen"), (12, "twenty"), (16, "twenty-four"))
+  var code = "{"b".repeat(32)}.88.16.5.0"
+  for i in 0..replies {
+    source = i + i / 3 + 1  // The figure is found at each multiple of four.
+    code.add(".{source}_{source + 4}_{i}_{i + 1}_{source}")
+  }
+
+  duet = Piece.parse(code)?.duet else panic("it keeps the rules")
+  expect remark_on(duet, Labels.of(duet)).starts_with("I heard figure A {count} times")
+}
