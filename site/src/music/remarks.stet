@@ -24,8 +24,21 @@ fn on_figures(labels: Labels) -> Text {
   match times {
     1 => "I heard no figure come round again."
     2 => "I heard figure {favorite} twice through the wall."
-    else => "I heard figure {favorite} {times} times through the wall."
+    else => "I heard figure {favorite} {in_words(times)} times through the wall."
   }
+}
+
+const below_twenty: List<Text> = [
+  "zero", "one", "two", "three", "four", "five", "six", "seven", "eight", "nine", "ten", "eleven",
+  "twelve", "thirteen", "fourteen", "fifteen", "sixteen", "seventeen", "eighteen", "nineteen",
+]
+
+// After a letter, a digit would read as part of the figure's name. A figure can begin on each of
+// the 32 steps only once.
+fn in_words(count: Int) -> Text {
+  if count < 20 { return below_twenty[count] }
+  tens = ["twenty", "thirty"][count / 10 - 2]
+  if count % 10 == 0 { tens } else { "{tens}-{below_twenty[count % 10]}" }
 }
 
 fn on_spaces(count: Int) -> Text {
