@@ -109,3 +109,16 @@ test "pins stay where the tenant wouldn't come in, and count as its lone knocks"
   expect shown.size == 4 and shown[..3] == pins
   expect shown[3].0 >= 16 and shown[3].1 == 1
 }
+
+test "each dial's focus ring is clear of the words under it, at any width" {
+  set_time_limit(120s)
+  ring = 5.0  // Its offset and its width, in dials.css.
+  tab = open_tab("/")
+  for width in [320, 390, 700, 900, 1280] {
+    tab.resize(width, 800)
+    words = tab.bounding_boxes(css(".ends"))
+    for i, face in tab.bounding_boxes(css(".face")) {
+      expect words[i].y - (face.y + face.height + ring) >= 2.0
+    }
+  }
+}
