@@ -10,7 +10,8 @@
 .tally { color: var(--muted-foreground); }
 .tally b { color: var(--cream); }
 
-.face { position: relative; border-radius: 5rem 5rem 6px 6px; }
+/* The margin leaves room for the focus ring. */
+.face { position: relative; margin-bottom: 8px; border-radius: 5rem 5rem 6px 6px; }
 .face svg { display: block; width: 100%; }
 .face:has(:focus-visible) { outline: 2px solid var(--lamp); outline-offset: 3px; }
 
