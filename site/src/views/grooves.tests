@@ -28,14 +28,18 @@ fn miniatures(tab: BrowserTab) -> List<Text> {
   shown
 }
 
+// Each mark in a path begins with "M" and its step. A bass is round, so it's drawn with arcs.
 fn miniature_in(tab: BrowserTab, box: Str) -> Text {
-  List.filled_by(32, step => symbol(tab, "{box} .mark[transform='translate({step})']")).join("")
-}
+  var symbols = List.filled(32, '-')
+  for (class, bass, slap) in [("soft", 'b', 's'), ("hard", 'B', 'S')] {
+    path = tab.attribute(css("{box} .miniature .{class}"), "d") else panic("a path has a shape")
+    for mark in path.split('M') {
+      step = mark.trim().cut(' ').0.to_int() else continue
+      symbols[step] = if mark.has('a') { bass } else { slap }
+    }
+  }
 
-fn symbol(tab: BrowserTab, mark: Str) -> Text {
-  if tab.count(css(mark)) == 0 { return "-" }
-  letter = if tab.count(css("{mark} circle")) == 1 { "b" } else { "s" }
-  if tab.count(css("{mark}.hard")) == 1 { letter.upper_ascii() } else { letter }
+  symbols.map(symbol => "{symbol}").join("")
 }
 
 test "each earlier duet shows its own pattern, and says it to a screen reader" {
