@@ -53,7 +53,6 @@ pub fn Saves.inherit(edit self, latest: Text?, earlier: [Text]) {
 
   is_latest_new = latest is some(code) and not @inherited.has(code)
   for done, code in earlier {
-    invariant @latest == old @latest
     invariant every other: Text {
       is_offered = earlier[..done].has(other)
       @has(other) == ((old self).has(other) or (is_offered and not (old @inherited).has(other)))

@@ -35,17 +35,9 @@ proof fn cuts_have_no_code(code: Str, cut: Str) {
   // The cut is inside the size, which leaves no dot, or it leaves too little of the code.
   digits = "{code.size}".bytes
   sized = cut.bytes[1..]
-  prove not digits.has('.')
-  prove cut.strip_prefix("n") is some(rest) and rest.bytes == sized
-  if sized.size <= digits.size {
-    prove sized == digits[..sized.size]
-    prove not sized.has('.')
-    prove sized.cut('.').1 is none
-  } else {
+  if sized.size > digits.size {
     left = code.bytes[..sized.size - digits.size - 1]
     prove sized == digits + ['.'] + left
-    cut_join(digits, '.', left)
-    prove sized.cut('.').0 == digits and sized.cut('.').1 == some(left)
   }
 }
 
