@@ -67,3 +67,12 @@ test "the tenant plays lone knocks freely, if each figure is a single stroke" {
   sparse = answers("B-------".repeat(4), Mood { talkativeness: 6, syncopation: 5 })
   expect sparse.map(answer => answer.stroke_count()) == [1, 1, 1, 1, 1, 1]
 }
+
+test "at each square setting, the tenant prefers a beat to an &" {
+  syncopation = each(0..=4)
+  starts = List.filled_by(20, whim => {
+    answers("B-s", Mood { talkativeness: 2, syncopation, whim })[0].start
+  })
+
+  expect starts.count(start => start % 4 == 0) > 15
+}
