@@ -3,9 +3,9 @@ import browser
 import json { Json }
 import router
 import storage
-import widgets/toasts
 import ./music/links
 import ./music/piece { Piece }
+import ./messages
 import ./saves { Saves }
 
 pub data Earlier { key code: Text, piece: Piece }
@@ -43,7 +43,7 @@ pub fn save(piece: Piece, changed_from: Piece?) {
   })
 
   if displaced is some(code) and Piece.parse(code) is not none {
-    toasts.show("Your earlier duet is kept under Grooves.")
+    messages.show("Your earlier duet is kept under Grooves.")
   }
 
   // A link stops describing the piece once that's changed.

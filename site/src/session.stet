@@ -12,6 +12,7 @@ import ./music/pattern { Pattern, Sound, Step, Stroke, stroke_of }
 import ./music/piece { Piece }
 import ./music/reply { Reply, count_knocks }
 import ./music/tempo { Tempo }
+import ./messages
 
 type Dial = talkativeness | syncopation | tempo
 
@@ -49,7 +50,7 @@ task follow_outside_changes {
   restart on keeping.has_link, keeping.linked, keeping.saved
 
   if keeping.has_link and keeping.linked is none {
-    toasts.show("That link is damaged, so its duet couldn't be opened.", kind: :error)
+    messages.show("That link is damaged, so its duet couldn't be opened.", kind: :error)
     keeping.drop_link()
     return
   }
@@ -94,7 +95,7 @@ pub fn ask_again() {
   if @current.second_thought() is some(next) {
     change_to(next)
   } else {
-    toasts.show("The tenant can't think of another answer. Try a dial, or change your pattern.")
+    messages.show("The tenant can't think of another answer. Try a dial, or change your pattern.")
   }
 }
 
@@ -122,11 +123,11 @@ pub action copy_link() {
   skip if running
 
   if await Clipboard.write(keeping.link_to(@piece)) {
-    toasts.show("Copied a link to this duet.", kind: :success)
+    messages.show("Copied a link to this duet.", kind: :success)
   } else {
     // This opens the link, so it has to be to the piece as it is after the wait.
     keeping.go_to_link(@piece)
-    toasts.show("This browser wouldn't copy the link, so it's in the address bar.")
+    messages.show("This browser wouldn't copy the link, so it's in the address bar.")
   }
 }
 
