@@ -57,6 +57,25 @@ pub fn something_new(pattern: Pattern, mood: Mood, pinned: [Reply], part: [Sound
   openings.max_by(idea => idea.appeal - crowding(idea.reply, pinned))?.reply
 }
 
+// Why a part has fewer knocks than the dial allows. One that's `:kept` could have more, but a save,
+// a link or unpinning has left it as it was.
+pub type Shortfall = nothing_to_borrow | no_gap | too_square | lone_knocks | kept
+
+pub fn shortfall(pattern: Pattern, mood: Mood, part: [Reply]) -> Shortfall? {
+  if count_knocks(part) == mood.talkativeness { return none }
+  if pattern.is_silent() { return :nothing_to_borrow }
+
+  // Any gap has room for a lone knock, so only the rules of composing can keep the tenant out.
+  has_gap = any step in 0..step_count {
+    pattern.is_rest(step) and part.all(reply => not reply.answer.covers(step))
+  }
+
+  if not has_gap { return :no_gap }
+  ideas = ideas_for(pattern, mood)
+  if ideas.all(idea => not fits(idea.reply, part, mood)) { return :lone_knocks }
+  if propose(pattern, mood, part).is_empty() { :too_square } else { :kept }
+}
+
 // Whether a part with this opening can have a reply of two or more knocks, if any part can.
 fn leaves_room_for_longer(opening: Reply, ideas: [Idea], pinned: [Reply], mood: Mood) -> Bool {
   if not is_lone(opening) or not pinned.all(is_lone) { return true }

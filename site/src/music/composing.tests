@@ -1,5 +1,6 @@
 // Holds what's composed to README.md's rules of composing, on drawn patterns, dials and pins. The
 // rules are written here as a test of a finished part, and share nothing with how it's chosen.
+import ./composer { Shortfall, shortfall }
 import ./duet { Duet }
 import ./figures { find_figures }
 import ./helpers { pattern_of, written }
@@ -59,6 +60,23 @@ fn expect_well_composed(duet: Duet) {
   composed = duet.replies.filter(reply => not reply.is_pinned).map(reply => reply.answer)
   expect scene.allows(composed)
   expect scene.choices.filter(more => scene.allows(composed + [more])).map(written) == []
+  expect shortfall(duet.pattern, duet.mood, duet.replies) == reason_to_stop(duet)
+}
+
+// Why a finished part stops short, found by lifting the rules one at a time.
+fn reason_to_stop(duet: Duet) -> Shortfall? {
+  part = duet.replies.map(reply => reply.answer)
+  if part.sum(answer => answer.stroke_count()) == duet.mood.talkativeness { return none }
+  if duet.pattern == pattern_of("") { return :nothing_to_borrow }
+  more = possible_answers(duet.pattern).filter(it => is_playable(part + [it], duet.mood))
+  if more.is_empty() { return :no_gap }
+  would_babble = not part.all(is_lone) and more.all(one => {
+    is_lone(one) and part.any(other => is_lone(other) and other.start / 16 == one.start / 16)
+  })
+
+  if would_babble { return :lone_knocks }
+  expect duet.mood.syncopation <= 4
+  :too_square
 }
 
 // An answer is in some allowed part just if it's allowed alone, or beside one other.

@@ -6,9 +6,12 @@
   text-align: center;
 }
 
-.dials > button, .tally { grid-column: 1 / -1; justify-self: center; margin: 0; }
+.dials > button, .tally, .shortfall { grid-column: 1 / -1; justify-self: center; margin: 0; }
 .tally { color: var(--muted-foreground); }
 .tally b { color: var(--cream); }
+
+/* It keeps its line when it's empty, so that a dial doesn't move while it's being turned. */
+.shortfall { min-height: 1lh; margin-block: -0.7rem -0.3rem; color: var(--lamp); font-size: 0.82rem; }
 
 /* The margin leaves room for the focus ring. */
 .face { position: relative; margin-bottom: 8px; border-radius: 5rem 5rem 6px 6px; }

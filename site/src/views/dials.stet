@@ -1,5 +1,6 @@
 // The dials that set the tenant's mood.
 import icons { Icon }
+import ../music/composer { Shortfall, shortfall }
 import ../music/mood { Syncopation, Talkativeness, max_syncopation, max_talkativeness }
 import ../session
 
@@ -30,6 +31,11 @@ pub view Dials() {
       <b>{session.knocks.size.with_noun("knock", "knocks")}</b>
       ", {session.knocks.count(knock => knock.is_between_beats())} between the beats"
     </p>
+    <p class="shortfall">
+      if shortfall(session.current.pattern, @mood, session.current.replies) is some(reason) {
+        "Stops short: {explain(reason)}."
+      }
+    </p>
     <button on.click={session.ask_again()}><Icon name={icons.dices}/>"Ask again"</button>
   </section>
 }
@@ -38,6 +44,14 @@ fn talkativeness_reading(knocks: Talkativeness) -> Text {
   if knocks == 0 { return "no knocks at all" }
   if knocks == session.pinned_knock_count { return "held at {knocks} by your pins" }
   "at most {knocks.with_noun("knock", "knocks")}"
+}
+
+table explain(reason: Shortfall) -> Str {
+  :nothing_to_borrow => "there's no stroke to borrow"
+  :no_gap            => "there's no gap left to knock in"
+  :too_square        => "it's too square for the gaps left"
+  :lone_knocks       => "more lone knocks would be babble"
+  :kept              => "this answer was kept as it was"
 }
 
 table syncopation_reading(syncopation: Syncopation) -> Str {

@@ -29,6 +29,29 @@ test "the talkativeness dial limits the knocks" {
   }
 }
 
+test "the page says why the tenant stops short, and only when it does" {
+  (pattern, syncopation, knocks, reason) = each(
+    ("--------------------------------", 5, 0, "there's no stroke to borrow"),
+    ("BBBBBBBBBBBBBBBB--BBBBBBBBBBBBBB", 5, 2, "there's no gap left to knock in"),
+    ("BBBBBBBBBBBBBBBB--BBBBBBBBBBB-BB", 0, 2, "it's too square for the gaps left"),
+    ("BBBBBBBBBBBBBBBB--BBBB-BBBBBB-BB", 5, 3, "more lone knocks would be babble"),
+  )
+
+  tab = open_tab("/#{pattern}.88.0.{syncopation}.0")
+  tab.type("Talkativeness", "16")
+  expect knock_steps(tab).size == knocks
+  expect tab.texts(css(".shortfall")) == ["Stops short: {reason}."]
+  tab.type("Talkativeness", "{knocks}")
+  expect not tab.has_text(css(".dials"), "Stops short")
+}
+
+test "a linked answer that has room for more doesn't blame the rules" {
+  tab = open_tab("/#{first_pattern}.88.8.5.0")
+  expect tab.texts(css(".shortfall")) == ["Stops short: this answer was kept as it was."]
+  tab.click("Ask again")
+  expect not tab.has_text(css(".dials"), "Stops short")
+}
+
 test "the syncopation dial moves the knocks off the beats" {
   tab = open_tab("/")
   tab.type("Syncopation", "0")
