@@ -74,6 +74,22 @@
   from { opacity: 0; }
 }
 
+.signposts { display: none; }
+
+.signpost {
+  padding-inline: 0.3rem;
+  border-radius: 4px;
+  background: rgb(18 12 9 / 0.75);
+  color: var(--cream);
+  font: italic 0.8rem/1.05rem var(--font-heading);
+}
+
+.signpost b { color: var(--figure); font-style: normal; }
+
 @media (width < 820px) {
-  .ribbons { height: 2.2rem; }
+  .ribbons { grid-area: 2 / 1; height: 2.2rem; }
+
+  /* They stand at the edge where the ribbons leave. */
+  .signposts { grid-area: 2 / 1; z-index: 1; display: grid; place-content: center end; justify-items: end; }
+  :global(.second) .signposts { justify-content: start; justify-items: start; }
 }

@@ -13,6 +13,10 @@ pub view Brackets(bar: Bar) {
   <div class="brackets">
     <FigureBrackets bar={bar}/>
     <Ribbons bar={bar}/>
+    <div class="signposts" aria-hidden="true">
+      <Signpost from={bar} to={bar.other()} words="to bar {bar.other().number}"/>
+      <Signpost from={bar.other()} to={bar} words="from bar {bar.other().number}"/>
+    </div>
     <div class="lane answers">
       <span class="lane-title" aria-hidden="true">"Tenant"</span>
       for credit in session.labels.credits key credit.reply.answer.start {
@@ -80,6 +84,24 @@ view Ribbons(bar: Bar) {
       />
     }
   </svg>
+}
+
+// When one bar is above the other, a ribbon between them runs off the edge. This names the figures
+// whose ribbons go one way.
+view Signpost(from: Bar, to: Bar, words: Str) {
+  live crossing = session.labels.credits.filter(credit => {
+    start = credit.reply.borrowed_start()
+    from.meets(start, start + credit.reply.answer.sounds.size) and is_in(to, credit.reply.answer)
+  })
+
+  if not @crossing.is_empty() {
+    <span class="signpost">
+      for label in Set.of(@crossing.map(credit => credit.label)) key label.letter {
+        <b class="color-{label.color}">"{label.letter} "</b>
+      }
+      {words}
+    </span>
+  }
 }
 
 // The ribbon leaves from just the strokes that were borrowed, so it shows how a figure was

@@ -59,3 +59,23 @@ test "the stripes and the playhead line up with their steps" {
   wait(1840ms)
   expect spans(tab, ".playhead") == ["17-17"]
 }
+
+test "on a phone, each bar says where the ribbons that leave it go" {
+  tab = open_tab("/")
+  expect tab.texts(css(".signpost")) == []
+  tab.resize(390, 800)
+  expect tab.texts(css(".first .signpost")) == ["B to bar 2", "C from bar 2"]
+  expect tab.texts(css(".second .signpost")) == ["C to bar 1", "B from bar 1"]
+}
+
+test "a figure is signposted once, and only if a ribbon of its own crosses the bar line" {
+  (replies, signposts) = each(
+    ("0_4_4_8_0", List<Text>()),
+    ("0_4_14_18_0", ["A to bar 2", "A from bar 1"]),
+    ("0_4_20_24_0.0_4_26_28_2", ["A to bar 2", "A from bar 1"]),
+  )
+
+  tab = open_tab("/#b-ss----------------------------.90.8.5.0.{replies}")
+  tab.resize(390, 800)
+  expect tab.count(css(".reply")) > 0 and tab.texts(css(".signpost")) == signposts
+}
