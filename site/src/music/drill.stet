@@ -1,0 +1,99 @@
+// A practice that's under way: its count-ins, its rounds and its speed. Times are in microseconds,
+// on whichever clock the steps are heard by.
+import ./pattern { Sound, steps_per_bar }
+import ./round { Round, leeway }
+import ./tempo { Tempo, step_length }
+
+const speed_gain = 4
+
+// `origin` is when the latest count-in ends, and `now` is the latest time that it's been told of.
+pub type Drill {
+  pub readonly speed: Tempo,
+  pub readonly origin: Int,
+  pub readonly round: Round,
+  pub readonly round_start: Int,
+  pub readonly now: Int,
+  pub readonly finished: List<Round> = [],
+}
+  claim @now < @round_start + @round.length()
+  // Every round is of the same strokes.
+  claim every done in @finished { done.sounds() == @round.sounds() }
+
+// `sounds` has one for each step of the stretch. The count-in begins at `start`.
+pub fn Drill.new(sounds: [Sound], speed: Tempo, start: Int) -> Drill {
+  require sounds.size > 0
+
+  round = Round(sounds, step_length(speed).micros())
+  origin = start + steps_per_bar * round.step
+  Drill { speed, origin, round, round_start: origin, now: start }
+}
+
+pub fn Drill.round_end(self) -> Int { @round_start + @round.length() }
+
+// How far into the round it is, which is negative in a count-in.
+pub fn Drill.elapsed(self) -> Int { @now - @round_start }
+
+spec fn Drill.taps_held(self) -> Int { @finished.sum(done => done.taps()) + @round.taps_held() }
+
+// Judges a tap that comes at `now`.
+pub fn Drill.tap(edit self, sound: Sound) {
+  claim @finished == old @finished and @speed == old @speed
+  claim if @elapsed() >= 0 { @taps_held() == old @taps_held() + 1 }
+
+  @round.judge(@elapsed(), sound)
+}
+
+// Finishes each round that's over by this time. `goal` is the tempo to work up to, if there is one.
+pub fn Drill.advance(edit self, time: Int, goal: Tempo?) {
+  // A finished round is never changed, and the speed never falls or passes the goal.
+  claim @finished.size >= old @finished.size and @finished[..old @finished.size] == old @finished
+  claim @speed == old @speed or (goal is some(tempo) and old @speed < @speed <= tempo)
+
+  // No tap is lost or counted twice, though a count-in drops one that was early for the next round.
+  claim @taps_held() == old @taps_held()
+    or (@speed > old @speed and @taps_held() == old @taps_held() - 1)
+
+  while time >= @round_end() { @finish_round(goal) }
+  @now = max(@now, time)
+}
+
+fn Drill.finish_round(edit self, goal: Tempo?) {
+  claim @finished == old @finished + [old @round]
+  spec has_earned = old @round.is_clean() and old @follows_a_clean_round()
+  claim @speed
+    == if has_earned and goal is some(tempo) and old @speed < tempo {
+      min(old @speed + 4, tempo)
+    } else {
+      old @speed
+    }
+
+  // Without a new speed there's no gap.
+  claim if @speed == old @speed { @round_start == old @round_end() }
+
+  (end, speed) = (@round_end(), if @round.is_clean() { @speed_if_clean(goal) } else { @speed })
+  @finished.push(@round)
+  if speed == @speed {
+    @round = @round.following()
+    @round_start = end
+  } else {
+    self = Drill { ..Drill(@round.sounds(), speed, end), finished: @finished }
+  }
+}
+
+fn Drill.speed_if_clean(self, goal: Tempo?) -> Tempo {
+  tempo = goal else return @speed
+  if @speed < tempo and @follows_a_clean_round() { min(@speed + speed_gain, tempo) } else { @speed }
+}
+
+// Whether the round before this one was clean, and at this speed.
+fn Drill.follows_a_clean_round(self) -> Bool {
+  @finished.last() is some(last) and last.step == @round.step and last.is_clean()
+}
+
+// Whether a count-in will follow this round, if the rest of it is played right.
+pub fn Drill.is_on_course(self, goal: Tempo?) -> Bool {
+  @speed_if_clean(goal) > @speed and every i, slot in @round.slots {
+    is_awaited = slot.tap is none and @elapsed() <= i * @round.step + leeway
+    slot.faults() == 0 or (is_awaited and slot.extras == 0)
+  }
+}
