@@ -1,7 +1,9 @@
 import widgets/toasts
 import widgets/tooltips
 import ./keys
+import ./practice
 import ./sound/speaker { Speaker, WebAudio }
+import ./views/practice_panel { PracticePanel }
 import ./views/replies { Replies }
 import ./views/score { Score }
 import ./views/stage { Stage }
@@ -13,6 +15,7 @@ view Page() {
   <main class="dark" on.keydown={keys.press(event)}>
     <Stage/>
     <Toolbar/>
+    if practice.is_open { <PracticePanel/> }
     <Score/>
     <Replies/>
     <toasts.ToastList/>

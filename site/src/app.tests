@@ -35,7 +35,7 @@ test "each slider and toolbar button is whole and wide enough to use, at any wid
     sliders = tab.bounding_boxes(css("input[type=range]"))
     buttons = tab.bounding_boxes(css(".toolbar button"))
     expect sliders.size == 3 and sliders.filter(box => box.width < 80.0) == []
-    expect buttons.size == 12 and buttons.filter(box => box.width < 24.0) == []
+    expect buttons.size == 13 and buttons.filter(box => box.width < 24.0) == []
 
     controls = sliders + buttons
     for i, box in controls {

@@ -3,13 +3,14 @@ import widgets/shortcuts { Command }
 import ./session
 import ./transport
 
-pub type Shortcut = play | bass | slap | record | ask_again | undo | redo
+pub type Shortcut = play | bass | slap | record | practice | ask_again | undo | redo
 
 pub const commands: List<Command<Shortcut>> = [
   Command { id: Shortcut.play, label: "Play or stop", keys: "space" },
   Command { id: Shortcut.bass, label: "Thump the bass", keys: "f" },
   Command { id: Shortcut.slap, label: "Slap the edge", keys: "j" },
   Command { id: Shortcut.record, label: "Tap it in", keys: "r" },
+  Command { id: Shortcut.practice, label: "Practice or stop", keys: "p" },
   Command { id: Shortcut.ask_again, label: "Ask again", keys: "a" },
   Command { id: Shortcut.undo, label: "Undo", keys: "mod+z" },
   Command { id: Shortcut.redo, label: "Redo", keys: "mod+shift+z" },
@@ -27,6 +28,7 @@ pub fn press(key: KeyEvent) {
     :bass => transport.strike(:bass)
     :slap => transport.strike(:slap)
     :record => transport.toggle_recording()
+    :practice => transport.toggle_practicing()
     :ask_again => session.ask_again()
     :undo => session.go_back()
     :redo => session.go_forward()

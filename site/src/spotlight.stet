@@ -29,7 +29,7 @@ pub fn is_on(reply: Reply) -> Bool {
   if @pointed_at == reply.answer { return true }
   match transport.mode {
     :stopped => false
-    :looping => transport.playhead is some(step) and reply.answer.covers(step)
+    :looping | :practicing => transport.playhead is some(step) and reply.answer.covers(step)
     :comparing(compared) => compared.answer == reply.answer
   }
 }

@@ -4,6 +4,7 @@ import ./music/hits { Drummer, Hit, knocks_in, strokes_in, strokes_of }
 import ./music/pattern { Sound, Step, step_count, steps_per_bar, steps_per_beat }
 import ./music/reply { Reply }
 import ./music/tempo { step_length, steps_in }
+import ./practice
 import ./session
 import ./sound/speaker { Speaker, page_time }
 import ./sound/synth { Note, note_for }
@@ -11,7 +12,10 @@ import ./sound/synth { Note, note_for }
 // Each step goes to the speaker this early, so that a late timer doesn't make it late.
 const lookahead = 90ms
 
-pub type Mode = stopped | looping | comparing(Reply)
+// In practice the beat never slips, so a step that a stall has made later than this is left out.
+const most_lateness = 30ms
+
+pub type Mode = stopped | looping | practicing | comparing(Reply)
 
 // A step that has gone to the speaker. `position` counts from the top, and is negative in a
 // count-in.
@@ -37,6 +41,15 @@ pub fn toggle_playing() {
 
 pub fn toggle_recording() {
   if @is_looping { @is_recording = not @is_recording } else { switch_to(:looping, records: true) }
+}
+
+pub fn start_practicing() {
+  practice.set_open(true)
+  if practice.has_strokes { switch_to(:practicing) }
+}
+
+pub fn toggle_practicing() {
+  if practice.is_running { switch_to(:stopped) } else { start_practicing() }
 }
 
 // Plays a reply's figure and then its answer, once and by themselves.
@@ -83,6 +96,7 @@ fn switch_to(next: Mode, records: Bool = false) {
   @mode = next
   @is_recording = records
   @last_tapped = none
+  if next == :practicing { practice.begin(practice.speed) } else { practice.end() }
   perform(next)
 }
 
@@ -92,6 +106,7 @@ action perform(wanted: Mode) {
   match wanted {
     :stopped => return
     :looping => await play_round_and_round()
+    :practicing => await play_practice()
     :comparing(reply) => await play_call_and_answer(reply)
   }
 
@@ -111,6 +126,42 @@ fn play_round_and_round() {
     due = await play_step(step, audible_hits(position), due)
     position += 1
   }
+}
+
+// Plays from each new count-in, for as long as the practice lasts.
+fn play_practice() {
+  while practice.drill?.origin is some(origin) {
+    show_step.stop()
+    @playhead = none
+    await race(() => await play_rounds(), () => { await until practice.drill?.origin != origin })
+  }
+}
+
+fn play_rounds() {
+  origin = (practice.drill?.origin else return) * 1us
+  length = step_length(practice.speed)
+  var position = -steps_per_bar
+  loop {
+    due = origin + length * position
+    await sleep(due - lookahead - page_time())
+    if page_time() - due <= most_lateness { send_practice_step(position, due) }
+    position = max(position + 1, (page_time() - origin).micros().floor_div(length.micros()))
+  }
+}
+
+fn send_practice_step(position: Int, due: Duration) {
+  stretch = practice.stretch
+  step = if position < 0 {
+    position + steps_per_bar
+  } else {
+    stretch.start() + position % stretch.size()
+  }
+
+  if (@has_click or position < 0) and step % steps_per_beat == 0 {
+    Speaker.play(click_on(step), due)
+  }
+
+  if position >= 0 { send_step(step, audible_hits(position), due) }
 }
 
 fn play_call_and_answer(reply: Reply) {
@@ -150,13 +201,16 @@ fn click_on(step: Step) -> Note {
 // Plays those of the hits that fall on this step, and returns when it's time to send the next
 // step, with the time that it's due. After a stall it carries on, and doesn't rush to catch up.
 fn play_step(step: Step, hits: [Hit], due: Duration) -> Duration {
-  on_step = hits.filter(hit => hit.step == step)
-  for hit in on_step { Speaker.play(note_for(hit), due) }
-  show_step(step, on_step, due + Speaker.latency())
-
+  send_step(step, hits, due)
   next = due + step_length(session.tempo)
   await sleep(next - lookahead - page_time())
   max(next, page_time())
+}
+
+fn send_step(step: Step, hits: [Hit], due: Duration) {
+  on_step = hits.filter(hit => hit.step == step)
+  for hit in on_step { Speaker.play(note_for(hit), due) }
+  show_step(step, on_step, due + Speaker.latency())
 }
 
 action show_step(step: Step, hits: List<Hit>, heard_at: Duration) {

@@ -79,3 +79,14 @@ test "a figure is signposted once, and only if a ribbon of its own crosses the b
   tab.resize(390, 800)
   expect tab.count(css(".reply")) > 0 and tab.texts(css(".signpost")) == signposts
 }
+
+test "the stretch that's chosen for practice is framed, and the rest is shaded" {
+  tab = open_tab("/")
+  expect tab.count(css(".stretch-frame")) == 0
+  tab.click("Practice")
+  expect spans(tab, ".stretch-frame") == ["0-15", "16-31"] and tab.count(css(".shade")) == 0
+  tab.type("First beat", "2")
+  tab.type("Last beat", "3")
+  expect spans(tab, ".stretch-frame") == ["4-11"]
+  expect spans(tab, ".shade") == ["0-3", "12-15", "16-31"]
+}

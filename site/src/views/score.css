@@ -59,6 +59,11 @@
   box-shadow: 0 0 14px rgb(255 212 137 / 0.35);
 }
 
+.shade { background: rgb(18 12 9 / 0.5); }
+.stretch-frame { border: solid #2fa898; border-width: 3px 0; }
+.stretch-frame.opens { border-left-width: 3px; }
+.stretch-frame.closes { border-right-width: 3px; }
+
 @media (width >= 820px) {
   .second { --gutter: 0px; }
   .second :global(.lane-title) { display: none; }

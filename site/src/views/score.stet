@@ -1,3 +1,4 @@
+import ../practice
 import ../transport
 import ./bars { Bar }
 import ./brackets { Brackets }
@@ -11,10 +12,32 @@ pub view Score() {
         <PlayerPart bar={bar}/>
         <Brackets bar={bar}/>
         <TenantPart bar={bar}/>
+        if practice.is_open { <StretchFrame bar={bar}/> }
         <Playhead bar={bar}/>
       </div>
     }
   </section>
+}
+
+// Frames the stretch that's chosen for practice, and shades the steps on each side of it.
+view StretchFrame(bar: Bar) {
+  live start = practice.stretch.start()
+  live end = practice.stretch.end()
+
+  <div class="overlay">
+    <div class="lane">
+      if bar.start < @start { <div class="shade" style.grid-column="1 / {bar.line_at(@start)}"></div> }
+      if bar.meets(@start, @end) {
+        <div
+          class="stretch-frame"
+          class.opens={bar.start <= @start}
+          class.closes={@end <= bar.end()}
+          style.grid-column="{bar.line_at(@start)} / {bar.line_at(@end)}"
+        ></div>
+      }
+      if @end < bar.end() { <div class="shade" style.grid-column="{bar.line_at(@end)} / -1"></div> }
+    </div>
+  </div>
 }
 
 view Playhead(bar: Bar) {

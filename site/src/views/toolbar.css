@@ -8,6 +8,9 @@
 .lamp { flex: none; width: 0.7rem; height: 0.7rem; border-radius: 50%; background: #ff6a45; }
 [aria-pressed="true"] .lamp { background: white; }
 
+.practice { min-height: 2.6rem; }
+.practice[aria-expanded="true"] { box-shadow: inset 0 0 0 2px var(--lamp); color: var(--lamp); }
+
 .tempo { gap: 0.5rem; font-variant-numeric: tabular-nums; white-space: nowrap; }
 .tempo input { width: 6.5rem; }
 .tempo span { width: 3.6rem; }
@@ -18,7 +21,7 @@
 @media (width < 640px) {
   .toolbar { justify-content: center; gap: 0.5rem 0.4rem; }
   .group:first-child { flex-basis: 100%; }
-  .play, .record { flex: 1; }
+  .play, .record, .practice { flex: 1 1 0; min-width: 0; padding-inline: 0.3rem; }
   .tempo { flex: 1 0 9rem; gap: 0.3rem; }
   .tempo input { flex: 1; width: 3.5rem; }
   .hearing { gap: 0.2rem; }

@@ -2,6 +2,7 @@ import icons { Icon }
 import ../music/hits { Drummer, strokes_of }
 import ../music/pattern { Pattern }
 import ../music/tempo { fastest, slowest }
+import ../practice
 import ../session
 import ../sound/wav { wav_of }
 import ../transport
@@ -16,6 +17,7 @@ pub view Toolbar() {
         if transport.is_looping { "Stop" } else { "Play" }
       </button>
       <RecordButton/>
+      <PracticeButton/>
     </div>
     <label class="tempo">
       <input
@@ -53,6 +55,21 @@ view RecordButton() {
     } else {
       "Tap it in"
     }
+  </button>
+}
+
+// A practice that's under way is only stopped, since closing its panel would hide the results.
+view PracticeButton() {
+  <button
+    class="practice"
+    aria-expanded={practice.is_open}
+    data-tip="Loop a stretch, play along, and see how you did"
+    on.click={
+      if practice.is_running { transport.toggle_practicing() } else { practice.set_open(not practice.is_open) }
+    }
+  >
+    <Icon name={icons.target}/>
+    "Practice"
   </button>
 }
 

@@ -1,0 +1,85 @@
+import test_tabs { css, open_tab, wait }
+import ./listening { FakeSpeaker, heard }
+import ./practicing { clicks, counted_in, open_practice, start }
+import ./sound/speaker { Speaker }
+
+with test_tabs, Speaker = FakeSpeaker {}
+
+const count_in: List<Text> = ["click 0", "click 1000", "click 2000", "click 3000"]
+
+test "at first it's my part, on all eight beats, at the duet's tempo" {
+  tab = open_tab("/")
+  tab.click("Practice")
+  expect tab.attribute("My part", "aria-pressed") == "true"
+  expect tab.texts(css(".setting")) == ["bar 1, beat 1 to bar 2, beat 4", "88 bpm"]
+  tab.type("Tempo", "100")
+  expect tab.value("Speed") == "100"
+  tab.type("Speed", "60")
+  tab.type("Tempo", "110")
+  expect (tab.value("Speed"), tab.value("Tempo")) == ("60", "110")
+}
+
+test "practice counts in one bar, and loops just the stretch without a gap" {
+  tab = open_practice(2, 4, part: "Tenant's part")
+  var player = start(tab)
+  player.stop_at(3100)
+  wait(2s)
+  expect heard()
+    == count_in + [
+      "low_knock! 4000", "high_knock 4500", "high_knock 4750", "bass! 5000", "bass 5750",
+      "slap! 6000", "high_knock! 6250", "high_knock 6750", "low_knock! 7000",
+    ]
+}
+
+test "You, Tenant and Click work as they do for Play, and the playhead keeps to the stretch" {
+  tab = open_practice(2, 3)
+  for button in ["Hear You", "Hear Click"] { tab.click(button) }
+  var player = start(tab)
+  player.wait_until(-100)
+  expect tab.count(css(".playhead")) == 0
+  player.wait_until(1500)
+  tab.click("Hear Tenant")
+  player.wait_until(2100)
+  expect tab.texts(css(".first .count.now")) == ["2"]
+  expect heard()[4..] == [
+    "click 4000", "low_knock! 4000", "high_knock 4500", "high_knock 4750", "click 5000",
+    "click 6000",
+  ]
+}
+
+test "it doesn't start if the part has no stroke in the stretch" {
+  tab = open_practice(6, 7)
+  expect tab.has_text(css(".news"), "There's nothing to play: your part has no stroke")
+  tab.press("p")
+  wait(2s)
+  expect heard() == [] and tab.is_disabled("Start practice")
+
+  tab.click("Tenant's part")
+  expect not tab.has_text(css(".news"), "nothing to play")
+  var player = start(tab)
+  player.wait_until(1900)
+  expect heard() == count_in + ["low_knock! 4500", "low_knock 5250", "high_knock 5500"]
+}
+
+test "P opens practice and starts it, and then stops it" {
+  tab = open_tab("/")
+  tab.press("p")
+  wait(300ms)
+  expect tab.is_visible("Stop practice") and clicks() == 1
+  tab.press("p")
+  wait(2s)
+  expect tab.is_visible("Start practice") and clicks() == 1
+}
+
+test "dragging a slider counts in just once, when it comes to rest" {
+  tab = open_practice(1, 1)
+  _ = start(tab)
+  for speed in [70, 90, 120, 150] {
+    wait(100ms)
+    tab.type("Speed", "{speed}")
+  }
+
+  var player = counted_in(tab, speed: 150)
+  player.wait_until(50)
+  expect heard() == ["click 0", "click 400", "click 800", "click 1200", "bass! 1600"]
+}

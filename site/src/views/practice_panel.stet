@@ -1,0 +1,88 @@
+// Where the player sets up a practice, and starts and stops it.
+import icons { Icon }
+import widgets/range_slider { Range }
+import ../music/hits { Drummer }
+import ../music/stretch { Stretch, beat_count }
+import ../music/tempo { fastest, slowest }
+import ../practice
+import ../transport
+
+pub view PracticePanel() {
+  <section id="practice" class="panel" aria-label="Practice setup and results">
+    <div class="choices">
+      <div class="segmented" role="group" aria-label="Part">
+        for drummer in Drummer.all {
+          <button aria-pressed={practice.part == drummer} on.click={practice.choose_part(drummer)}>
+            {part_title(drummer)}
+          </button>
+        }
+      </div>
+      <StretchSlider/>
+      <label class="slider speed">
+        <span>"Speed"</span>
+        <input
+          type="range"
+          aria-label="Speed"
+          min={slowest}
+          max={fastest}
+          value={practice.speed}
+          on.input={practice.choose_speed(value)}
+        />
+        <span class="setting">"{practice.speed} bpm"</span>
+      </label>
+    </div>
+    <div class="progress">
+      <StartButton/>
+      <div class="news" role="status">
+        if not practice.has_strokes { <p class="nothing">{nothing_to_play(practice.part)}</p> }
+      </div>
+    </div>
+  </section>
+}
+
+table part_title(drummer: Drummer) -> Str {
+  :player => "My part"
+  :tenant => "Tenant's part"
+}
+
+table nothing_to_play(drummer: Drummer) -> Str {
+  :player => "There's nothing to play: your part has no stroke in this stretch."
+  :tenant => "There's nothing to play: the tenant's part has no knock in this stretch."
+}
+
+view StretchSlider() {
+  // The slider needs a var of its own, and counts the beats from 1.
+  var beats = Range { low: 1, high: beat_count }
+
+  task follow_the_stretch {
+    restart on practice.stretch
+
+    @beats = Range { low: practice.stretch.first + 1, high: practice.stretch.last + 1 }
+  }
+
+  <div class="slider stretch">
+    <span>"Stretch"</span>
+    <range_slider.Slider
+      aria-label="Stretch"
+      low_label="First beat"
+      high_label="Last beat"
+      min={1}
+      max={beat_count}
+      value={edit @beats}
+      on.input={practice.choose_stretch(Stretch { first: @beats.low - 1, last: @beats.high - 1 })}
+    />
+    <output class="setting">{practice.stretch.name()}</output>
+  </div>
+}
+
+view StartButton() {
+  <button
+    class="start"
+    aria-label={if practice.is_running { "Stop practice" } else { "Start practice" }}
+    aria-disabled={not practice.has_strokes}
+    on.click={transport.toggle_practicing()}
+  >
+    <Icon name={if practice.is_running { icons.square } else { icons.play }}/>
+    if practice.is_running { "Stop" } else { "Start" }
+  </button>
+}
