@@ -1,10 +1,13 @@
 // What the player has chosen to practice, and how it's going. This only ever reads the duet.
 import ./music/drill { Drill }
 import ./music/hits { Drummer, strokes_of }
+import ./music/marks { Mark, marks_of, marks_so_far }
+import ./music/pattern { Sound }
+import ./music/round { Round }
 import ./music/stretch { Stretch }
 import ./music/tempo { Tempo }
 import ./session
-import ./sound/speaker { page_time }
+import ./sound/speaker { Speaker, page_time }
 
 // A count-in waits this long to begin, so that dragging a slider doesn't set off a rattle of
 // clicks.
@@ -18,8 +21,16 @@ var chosen_speed: Tempo? = none
 // The practice that's under way.
 pub var drill: Drill? = none
 
+// The finished rounds of a practice that has been stopped.
+var results: List<Round> = []
+
 pub live is_running = @drill is not none
 pub live speed = @drill?.speed else @chosen_speed else session.tempo
+
+pub live is_counting_in = @drill is some(drill) and drill.elapsed() < 0
+pub live round_count = @drill?.finished.size else @results.size
+pub live last_round = if @drill is some(drill) { copy drill.finished.last() } else { copy @results.last() }
+pub live marks = @drill.map(marks_so_far) else @last_round.map(marks_of) else List<Mark>()
 
 live hits = if @part == :player { strokes_of(session.current.pattern) } else { session.knocks }
 live sounds = @stretch.sounds_of(@hits)
@@ -43,12 +54,39 @@ task follow_what_is_to_be_played {
 }
 
 fn start_over(beats_a_minute: Tempo) {
-  if @is_running { begin(beats_a_minute) }
+  if @is_running { begin(beats_a_minute) } else { @results = [] }
 }
 
 pub fn begin(beats_a_minute: Tempo) {
+  @results = []
   start = page_time() + pause
   @drill = if @has_strokes { Drill(@sounds, beats_a_minute, start.micros()) } else { none }
 }
 
-pub fn end() { @drill = none }
+pub fn end() {
+  catch_up()
+  if @drill.take() is some(stopped) { @results = stopped.finished }
+}
+
+pub fn tap(sound: Sound) {
+  catch_up()
+  if edit @drill is some(drill) { drill.tap(sound) }
+}
+
+task keep_time {
+  restart on @drill?.origin
+
+  while @drill?.next_deadline() is some(deadline) {
+    await sleep(deadline * 1us - heard_time())
+    catch_up()
+  }
+}
+
+fn catch_up() {
+  if not @is_running { return }
+  now = heard_time().micros()
+  if edit @drill is some(drill) { drill.advance(now, none) }
+}
+
+// When the sound that's reaching the ear now left the page.
+fn heard_time() -> Duration { page_time() - Speaker.latency() }

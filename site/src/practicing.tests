@@ -37,9 +37,25 @@ pub fn Player.wait_until(edit self, time: Int) {
   @now = time
 }
 
+// Each tap is a key and its time.
+pub fn Player.tap(edit self, taps: [(Str, Int)]) {
+  for (key, time) in taps {
+    @wait_until(time)
+    @tab.press(key)
+  }
+}
+
 pub fn Player.stop_at(edit self, time: Int) {
   @wait_until(time)
   @tab.press_in("Stop practice", "enter")
 }
 
 pub fn clicks() -> Int { heard().count(note => note.starts_with("click")) }
+
+// The tally without its zeros, as in "Round 1: 2 right, 1 extra".
+pub fn tally(tab: BrowserTab) -> Text {
+  round = tab.texts(css(".round-tally b")).first() else return "no round"
+  "{round} {tab.texts(css(".total")).filter(total => not total.starts_with("0 ")).join(", ")}"
+}
+
+pub fn stage(tab: BrowserTab) -> Text { tab.texts(css(".stage-of-play")).first() else "stopped" }

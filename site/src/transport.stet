@@ -61,8 +61,10 @@ pub fn toggle_muted(drummer: Drummer) {
 
 pub fn toggle_click() { @has_click = not @has_click }
 
-// Plays the drum now, by hand. While recording, that also writes the stroke on the nearest step.
+// Plays the drum now, by hand. In practice that's judged, and while recording, it writes the stroke
+// on the nearest step.
 pub fn strike(sound: Sound) {
+  practice.tap(sound)
   play_now(Hit { drummer: :player, step: @playhead else 0, sound, is_accented: true })
   if not @is_recording { return }
 

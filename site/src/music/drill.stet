@@ -33,6 +33,9 @@ pub fn Drill.round_end(self) -> Int { @round_start + @round.length() }
 // How far into the round it is, which is negative in a count-in.
 pub fn Drill.elapsed(self) -> Int { @now - @round_start }
 
+// The next time at which waiting can change a verdict, which is when this step ends.
+pub fn Drill.next_deadline(self) -> Int { @now - @elapsed().floor_mod(@round.step) + @round.step }
+
 spec fn Drill.taps_held(self) -> Int { @finished.sum(done => done.taps()) + @round.taps_held() }
 
 // Judges a tap that comes at `now`.

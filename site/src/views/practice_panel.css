@@ -14,7 +14,7 @@
 .start { flex: none; width: 5.5rem; min-height: 2.6rem; background: var(--lamp); color: var(--ink); }
 .news { flex: 1; min-width: 0; }
 p { margin: 0; }
-.nothing { color: var(--lamp); }
+.nothing, .stage-of-play { color: var(--lamp); }
 
 @media (width < 640px) {
   .choices { column-gap: 0.8rem; }

@@ -6,6 +6,7 @@ import ../music/stretch { Stretch, beat_count }
 import ../music/tempo { fastest, slowest }
 import ../practice
 import ../transport
+import ./verdicts { Tally }
 
 pub view PracticePanel() {
   <section id="practice" class="panel" aria-label="Practice setup and results">
@@ -33,8 +34,20 @@ pub view PracticePanel() {
     </div>
     <div class="progress">
       <StartButton/>
-      <div class="news" role="status">
-        if not practice.has_strokes { <p class="nothing">{nothing_to_play(practice.part)}</p> }
+      <div class="news">
+        if practice.is_running {
+          <p class="stage-of-play">
+            if practice.is_counting_in { "Counting in" } else { "Round {practice.round_count + 1}" }
+            " at {practice.speed} bpm"
+          </p>
+        }
+        <div role="status">
+          if practice.has_strokes {
+            <Tally/>
+          } else {
+            <p class="nothing">{nothing_to_play(practice.part)}</p>
+          }
+        </div>
       </div>
     </div>
   </section>

@@ -11,7 +11,8 @@
   user-select: none;
 }
 
-.bar { position: relative; display: grid; grid-template: auto 1fr auto / minmax(0, 1fr); }
+.bar { position: relative; display: flex; flex-direction: column; }
+.bar > :global(.brackets) { flex: 1; }
 .bar > :global(*) { padding-left: var(--gutter); }
 
 /* Every row of a bar lies on the same sixteen columns. */

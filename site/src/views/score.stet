@@ -4,14 +4,17 @@ import ./bars { Bar }
 import ./brackets { Brackets }
 import ./player_part { PlayerPart }
 import ./tenant_part { TenantPart }
+import ./verdicts { MarkLane }
 
 pub view Score() {
   <section class="score" aria-label="Score">
     for bar in Bar.all {
       <div class="bar {bar.name}" role="group" aria-label="Bar {bar.number}">
         <PlayerPart bar={bar}/>
+        if practice.is_open and practice.part == :player { <MarkLane bar={bar}/> }
         <Brackets bar={bar}/>
         <TenantPart bar={bar}/>
+        if practice.is_open and practice.part == :tenant { <MarkLane bar={bar}/> }
         if practice.is_open { <StretchFrame bar={bar}/> }
         <Playhead bar={bar}/>
       </div>
