@@ -3,6 +3,7 @@ import ./music/drill { Drill }
 import ./music/hits { Drummer, strokes_of }
 import ./music/marks { Mark, marks_of, marks_so_far }
 import ./music/pattern { Sound }
+import ./music/review { Review }
 import ./music/round { Round }
 import ./music/stretch { Stretch }
 import ./music/tempo { Tempo }
@@ -29,8 +30,15 @@ pub live speed = @drill?.speed else @chosen_speed else session.tempo
 
 pub live is_counting_in = @drill is some(drill) and drill.elapsed() < 0
 pub live round_count = @drill?.finished.size else @results.size
-pub live last_round = if @drill is some(drill) { copy drill.finished.last() } else { copy @results.last() }
+
+pub live last_round = if @drill is some(drill) {
+  copy drill.finished.last()
+} else {
+  copy @results.last()
+}
+
 pub live marks = @drill.map(marks_so_far) else @last_round.map(marks_of) else List<Mark>()
+pub live review = if @results.is_empty() { none } else { some(Review.of(@results, @stretch)) }
 
 live hits = if @part == :player { strokes_of(session.current.pattern) } else { session.knocks }
 live sounds = @stretch.sounds_of(@hits)

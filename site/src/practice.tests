@@ -1,6 +1,6 @@
 import test_tabs { css, open_tab, wait }
 import ./listening { FakeSpeaker, heard }
-import ./practicing { clicks, counted_in, open_practice, start }
+import ./practicing { clicks, counted_in, note, open_practice, stage, start, tally }
 import ./sound/speaker { Speaker }
 
 with test_tabs, Speaker = FakeSpeaker {}
@@ -82,4 +82,75 @@ test "dragging a slider counts in just once, when it comes to rest" {
   var player = counted_in(tab, speed: 150)
   player.wait_until(50)
   expect heard() == ["click 0", "click 400", "click 800", "click 1200", "bass! 1600"]
+}
+
+test "the note names the earliest of the worst beats, and its button practices that beat" {
+  tab = open_practice(1, 4)
+  var player = start(tab)
+  player.tap([
+    ("f", -600), ("f", -50), ("j", 449), ("j", 901), ("f", 1500), ("j", 2000), ("j", 3000),
+    ("j", 3040),
+  ])
+
+  player.stop_at(4500)
+  expect note(tab)
+    == "I heard 1 round, none clean. On average you were 10 ms late. The most faults were on bar 1, beat 1."
+  tab.press_in("Practice bar 1, beat 1", "enter")
+  expect (tab.value("First beat"), tab.value("Last beat")) == ("1", "1")
+  expect (note(tab), tally(tab), stage(tab)) == ("no note", "no round", "Counting in at 60 bpm")
+  expect tab.is_focused("Stop practice")
+}
+
+test "stopping drops the unfinished round, and there's no note without a finished one" {
+  tab = open_practice(1, 1)
+  var player = start(tab)
+  player.tap([("f", 0), ("f", 250), ("j", 625), ("f", 970)])
+  (time, expected) = each(
+    (999, "no note"),
+    (
+      1500,
+      "I heard 1 round, none clean. On average you were 63 ms early. The most faults were on bar 1, beat 1.",
+    ),
+  )
+
+  player.stop_at(time)
+  wait(2s)
+  expect note(tab) == expected
+}
+
+test "the note's button takes in the beat before, and keeps to the tenant's part" {
+  tab = open_practice(2, 4, part: "Tenant's part")
+  var player = start(tab)
+  player.tap([("f", 0), ("j", 500), ("j", 750), ("j", 2250)])
+  player.stop_at(3500)
+  expect tally(tab) == "Round 1: 4 right, 1 missed" and note(tab).ends_with("on bar 1, beat 4.")
+
+  before = heard().size
+  tab.click("Practice bar 1, beat 3 to bar 1, beat 4")
+  player = counted_in(tab)
+  player.wait_until(2010)
+  expect heard(skipping: before).filter(it => it.contains("knock"))
+    == ["high_knock! 5250", "high_knock 5750"]
+  expect tally(tab) == "Round 1: 2 missed"
+}
+
+test "Play, Tap it in and Hear both stop practice too, and so does its own button" {
+  tab = open_practice(1, 1)
+  var player = start(tab)
+  player.wait_until(1500)
+  tab.press_in(
+    each("Play", "Tap it in", css(".reply:first-child button:first-child"), "Practice"),
+    "enter",
+  )
+  wait(2s)
+  expect stage(tab) == "stopped" and note(tab).starts_with("I heard 1 round,")
+}
+
+test "practice stops a recording, so its taps aren't written" {
+  tab = open_practice(1, 1)
+  tab.click("Tap it in")
+  wait(3s)
+  var player = start(tab)
+  player.tap([("j", 250)])
+  expect tab.is_visible("Tap it in") and tab.is_visible("Play") and tab.is_disabled("Undo")
 }

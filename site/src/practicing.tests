@@ -59,3 +59,5 @@ pub fn tally(tab: BrowserTab) -> Text {
 }
 
 pub fn stage(tab: BrowserTab) -> Text { tab.texts(css(".stage-of-play")).first() else "stopped" }
+
+pub fn note(tab: BrowserTab) -> Text { tab.texts(css(".review .words")).first() else "no note" }

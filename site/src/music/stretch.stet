@@ -9,6 +9,9 @@ pub type Beat = Int where 0 <= it < beat_count
 
 pub data Stretch { first: Beat = 0, last: Beat = beat_count - 1 } where first <= last
 
+// A beat, with the one before it, if any.
+pub fn Stretch.leading_to(beat: Beat) -> Stretch { Stretch { first: max(beat - 1, 0), last: beat } }
+
 pub fn Stretch.start(self) -> Step { @first * steps_per_beat }
 
 // The first step after the stretch.

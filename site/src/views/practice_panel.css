@@ -1,4 +1,4 @@
-.panel { display: grid; gap: 0.4rem; padding: 0.5rem 0.7rem; border-radius: 10px; background: var(--card); }
+.panel { padding: 0.5rem 0.7rem; border-radius: 10px; background: var(--card); }
 .choices, .slider, .progress { display: flex; align-items: center; gap: 0.5rem; }
 .choices { flex-wrap: wrap; gap: 0.4rem 1.5rem; }
 
@@ -10,11 +10,24 @@
 .speed { flex: 2 1 13rem; }
 .speed .setting { width: 3.6rem; }
 
-.progress { gap: 0.8rem; }
+.progress { gap: 0.8rem; margin-top: 0.4rem; }
 .start { flex: none; width: 5.5rem; min-height: 2.6rem; background: var(--lamp); color: var(--ink); }
 .news { flex: 1; min-width: 0; }
 p { margin: 0; }
 .nothing, .stage-of-play { color: var(--lamp); }
+
+.review {
+  display: flex;
+  flex-wrap: wrap;
+  align-items: center;
+  gap: 0.5rem 1rem;
+  margin-block: 0.5rem 0.2rem;
+  padding: 0.5rem 0.8rem;
+  background: #f6ebd3;
+}
+
+.review p { flex: 1 1 20rem; color: var(--ink); font: italic 1.05rem/1.25 var(--font-heading); }
+.signed { color: var(--accent-ink); white-space: nowrap; }
 
 @media (width < 640px) {
   .choices { column-gap: 0.8rem; }

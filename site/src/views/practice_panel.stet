@@ -2,6 +2,7 @@
 import icons { Icon }
 import widgets/range_slider { Range }
 import ../music/hits { Drummer }
+import ../music/review { Review }
 import ../music/stretch { Stretch, beat_count }
 import ../music/tempo { fastest, slowest }
 import ../practice
@@ -50,7 +51,26 @@ pub view PracticePanel() {
         </div>
       </div>
     </div>
+    <div role="status">
+      if practice.review is some(review) { <TenantsNote review={review}/> }
+    </div>
   </section>
+}
+
+view TenantsNote(review: Review) {
+  fn drill(beats: Stretch) {
+    practice.choose_stretch(beats)
+    transport.start_practicing()
+    Window.focus("start-practice")  // This button is about to go.
+  }
+
+  <div class="review">
+    <p><span class="words">{review.note()}</span> <span class="signed">" — the tenant"</span></p>
+    if review.worst is some(beat) {
+      beats = Stretch.leading_to(beat)
+      <button on.click={drill(beats)}>"Practice {beats.name()}"</button>
+    }
+  </div>
 }
 
 table part_title(drummer: Drummer) -> Str {
@@ -90,6 +110,7 @@ view StretchSlider() {
 
 view StartButton() {
   <button
+    id="start-practice"
     class="start"
     aria-label={if practice.is_running { "Stop practice" } else { "Start practice" }}
     aria-disabled={not practice.has_strokes}
