@@ -17,6 +17,7 @@ const pause = 250ms
 pub var is_open = false
 pub var part = Drummer.player
 pub var stretch = Stretch {}
+pub var works_up = false
 var chosen_speed: Tempo? = none
 
 // The practice that's under way.
@@ -40,6 +41,7 @@ pub live last_round = if @drill is some(drill) {
 pub live marks = @drill.map(marks_so_far) else @last_round.map(marks_of) else List<Mark>()
 pub live review = if @results.is_empty() { none } else { some(Review.of(@results, @stretch)) }
 
+live goal = if @works_up { some(session.tempo) } else { none }
 live hits = if @part == :player { strokes_of(session.current.pattern) } else { session.knocks }
 live sounds = @stretch.sounds_of(@hits)
 pub live has_strokes = @sounds.any(sound => sound != :rest)
@@ -54,6 +56,8 @@ pub fn choose_speed(beats_a_minute: Tempo) {
   @chosen_speed = beats_a_minute
   start_over(beats_a_minute)
 }
+
+pub fn set_work_up(is_wanted: Bool) { @works_up = is_wanted }
 
 task follow_what_is_to_be_played {
   restart on @part, @stretch, @sounds
@@ -92,8 +96,14 @@ task keep_time {
 
 fn catch_up() {
   if not @is_running { return }
-  now = heard_time().micros()
-  if edit @drill is some(drill) { drill.advance(now, none) }
+  (now, tempo, before) = (heard_time().micros(), @goal, @speed)
+  if edit @drill is some(drill) { drill.advance(now, tempo) }
+  if @speed != before { @chosen_speed = @speed }
+}
+
+// Whether a faster count-in may yet begin at this time, in place of the next round.
+pub fn may_count_in_at(time: Duration) -> Bool {
+  @drill is some(drill) and drill.round_end() == time.micros() and drill.is_on_course(@goal)
 }
 
 // When the sound that's reaching the ear now left the page.

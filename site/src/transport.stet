@@ -32,6 +32,9 @@ var last_sent = Sent { position: 0, heard_at: 0s }
 // The position of the latest tap. One that's early mustn't be played again an instant later.
 var last_tapped: Int? = none
 
+// When practice's latest click is due.
+var last_click: Duration? = none
+
 pub live is_looping = @mode == :looping
 pub live is_counting_in = @is_recording and @last_sent.position < 0
 
@@ -146,24 +149,35 @@ fn play_rounds() {
   loop {
     due = origin + length * position
     await sleep(due - lookahead - page_time())
+
+    // A round isn't known to be clean until it has been heard to its end, which is too late to send
+    // what follows. So this sends the count-in's first click, and holds the next round back.
+    if practice.may_count_in_at(due) {
+      click_once(0, due)
+      await until not practice.may_count_in_at(due)
+      if practice.drill?.origin != origin.micros() { return }
+    }
+
     if page_time() - due <= most_lateness { send_practice_step(position, due) }
     position = max(position + 1, (page_time() - origin).micros().floor_div(length.micros()))
   }
 }
 
 fn send_practice_step(position: Int, due: Duration) {
-  stretch = practice.stretch
-  step = if position < 0 {
-    position + steps_per_bar
-  } else {
-    stretch.start() + position % stretch.size()
+  if position < 0 {
+    click_once(position + steps_per_bar, due)
+    return
   }
 
-  if (@has_click or position < 0) and step % steps_per_beat == 0 {
-    Speaker.play(click_on(step), due)
-  }
+  step = practice.stretch.start() + position % practice.stretch.size()
+  if @has_click { click_once(step, due) }
+  send_step(step, audible_hits(position), due)
+}
 
-  if position >= 0 { send_step(step, audible_hits(position), due) }
+fn click_once(step: Step, due: Duration) {
+  if step % steps_per_beat != 0 or due == @last_click { return }
+  Speaker.play(click_on(step), due)
+  @last_click = due
 }
 
 fn play_call_and_answer(reply: Reply) {

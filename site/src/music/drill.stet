@@ -33,8 +33,11 @@ pub fn Drill.round_end(self) -> Int { @round_start + @round.length() }
 // How far into the round it is, which is negative in a count-in.
 pub fn Drill.elapsed(self) -> Int { @now - @round_start }
 
-// The next time at which waiting can change a verdict, which is when this step ends.
-pub fn Drill.next_deadline(self) -> Int { @now - @elapsed().floor_mod(@round.step) + @round.step }
+// The next time that waiting can matter: when it's too late for this step to be right, or it ends.
+pub fn Drill.next_deadline(self) -> Int {
+  past = @elapsed().floor_mod(@round.step)
+  @now - past + if past <= leeway { leeway + 1 } else { @round.step }
+}
 
 spec fn Drill.taps_held(self) -> Int { @finished.sum(done => done.taps()) + @round.taps_held() }
 

@@ -7,7 +7,8 @@
 .setting { color: var(--lamp); }
 .stretch { flex: 3 1 26rem; }
 .stretch .setting { width: 12.5rem; }
-.speed { flex: 2 1 13rem; }
+.speed { flex: 2 1 12rem; }
+.work-up { font-weight: 400; white-space: nowrap; }
 .speed .setting { width: 3.6rem; }
 
 .progress { gap: 0.8rem; margin-top: 0.4rem; }

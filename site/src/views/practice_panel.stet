@@ -32,6 +32,15 @@ pub view PracticePanel() {
         />
         <span class="setting">"{practice.speed} bpm"</span>
       </label>
+      <label class="work-up" data-tip="Go 4 bpm faster after two clean rounds, up to the duet's tempo">
+        <input
+          type="checkbox"
+          role="switch"
+          checked={practice.works_up}
+          on.change={practice.set_work_up(checked)}
+        />
+        "Work up"
+      </label>
     </div>
     <div class="progress">
       <StartButton/>
