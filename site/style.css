@@ -41,6 +41,17 @@ h2, h3 { font-family: var(--font-heading); }
   margin-inline: auto;
 }
 
+/* While a practice is under way on a narrow screen, the pads and the tally are docked at the foot. */
+@media (width < 820px) {
+  main.practicing {
+    --pads-height: min(7rem, 18dvh);
+    --dock-height: calc(var(--pads-height) + 5.5rem);
+    padding-bottom: calc(var(--dock-height) + 2rem);
+  }
+
+  .practicing .toasts { --toasts-inset: 0.5rem 0 auto 0; }
+}
+
 /* Each figure has a color, which its answers share. */
 .color-0 { --figure: #ffc766; }
 .color-1 { --figure: #6fd6c8; }

@@ -12,7 +12,7 @@ import ./views/toolbar { Toolbar }
 with Speaker = WebAudio {}
 
 view Page() {
-  <main class="dark" on.keydown={keys.press(event)}>
+  <main class="dark" class.practicing={practice.is_running} on.keydown={keys.press(event)}>
     <Stage/>
     <Toolbar/>
     if practice.is_open { <PracticePanel/> }

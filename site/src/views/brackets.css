@@ -74,6 +74,9 @@
   from { opacity: 0; }
 }
 
+/* They make room for practice's marks. */
+:global(.bar:has(.marks)) .ribbons { height: 2.2rem; }
+
 .signposts { display: none; }
 
 .signpost {
@@ -87,6 +90,7 @@
 .signpost b { color: var(--figure); font-style: normal; }
 
 @media (width < 820px) {
+  :global(.practicing) .brackets { display: none; }
   .ribbons { grid-area: 2 / 1; height: 2.2rem; }
 
   /* They stand at the edge where the ribbons leave. */

@@ -10,6 +10,16 @@ import ../transport
 import ./verdicts { Tally }
 
 pub view PracticePanel() {
+  // Starting shows the whole part with its marks, and stopping shows the note. But Play and "Hear
+  // both" leave the page where it is.
+  task keep_in_view {
+    restart on practice.is_running, practice.part
+
+    await next_draw()
+    if transport.mode is :stopped | :practicing { Window.scroll_into_view("practice") }
+    if practice.is_running { Window.scroll_into_view("marks-second") }
+  }
+
   <section id="practice" class="panel" aria-label="Practice setup and results">
     <div class="choices">
       <div class="segmented" role="group" aria-label="Part">
@@ -32,7 +42,10 @@ pub view PracticePanel() {
         />
         <span class="setting">"{practice.speed} bpm"</span>
       </label>
-      <label class="work-up" data-tip="Go 4 bpm faster after two clean rounds, up to the duet's tempo">
+      <label
+        class="work-up"
+        data-tip="Go 4 bpm faster after two clean rounds, up to the duet's tempo"
+      >
         <input
           type="checkbox"
           role="switch"

@@ -7,7 +7,7 @@ import ../practice
 import ./bars { Bar }
 
 pub view MarkLane(bar: Bar) {
-  <div class="marks">
+  <div id="marks-{bar.name}" class="marks">
     <div class="lane">
       <span class="lane-title" aria-hidden="true">"Played"</span>
       for step in bar.start..bar.end() {

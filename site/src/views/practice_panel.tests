@@ -1,0 +1,72 @@
+import test_tabs { BoundingBox, BrowserTab, css, open_tab }
+import ../listening { FakeSpeaker }
+import ../practicing { counted_in, set_up, tally }
+import ../sound/speaker { Speaker }
+
+// Chromium's own speaker has a delay, which would put a tap on the first step in the count-in.
+with test_tabs, Speaker = FakeSpeaker {}
+
+// Each match is whole on a screen of this size, and none is over another.
+fn expect_in_view(tab: BrowserTab, selectors: [Str], width: F64, height: F64) {
+  var boxes = List<BoundingBox>()
+  for selector in selectors { boxes.append(tab.bounding_boxes(css(selector))) }
+
+  expect boxes.filter(box => box.x < 0.0 or box.x + box.width > width) == []
+  expect boxes.filter(box => box.y < 0.0 or box.y + box.height > height) == []
+  for i, box in boxes {
+    inside = BoundingBox { ..box, y: box.y + 0.5, height: box.height - 1.0 }
+    expect boxes[..i].filter(other => other.overlaps(inside)) == []
+  }
+}
+
+test "a phone shows both pads, all eight beats of either part and the tally at once" {
+  set_time_limit(180s)
+  tab = open_tab("/")
+  tab.resize(390, 800)
+  set_up(tab, 1, 8, speed: 150)
+  tab.tap("Start practice")
+  for (part, lanes, ending) in [
+    ("My part", ".player-part", "10 missed"),
+    ("Tenant's part", ".tenant-part", "8 missed, 1 extra"),
+  ] {
+    tab.tap(part)
+    var player = counted_in(tab, speed: 150)
+    player.wait_until(0)
+    tab.tap("Thump the bass")
+    player.wait_until(3300)
+    expect tally(tab).ends_with(ending)
+    expect_in_view(tab, [".pad", ".progress", lanes, ".marks"], 390.0, 800.0)
+    expect_in_view(tab, [".round-tally", ".start", ".pad"], 390.0, 800.0)
+  }
+
+  tab.tap("Stop practice")
+  expect_in_view(tab, [".review", ".start"], 390.0, 800.0)
+}
+
+test "starting from the foot of the page brings the part back into view" {
+  set_time_limit(120s)
+  tab = open_tab("/")
+  tab.resize(390, 800)
+  tab.focus(css(".reply:last-child button:last-child"))
+  tab.press("p")
+  expect_in_view(tab, [".pad", ".progress", ".player-part", ".marks"], 390.0, 800.0)
+}
+
+test "practice's controls are whole and apart, at any width" {
+  set_time_limit(180s)
+  tab = open_tab("/")
+  tab.click("Practice")
+  for width in [320, 390, 639, 700, 819, 900, 1280] {
+    tab.resize(width, 2000)
+    expect not tab.overflows_horizontally(css("html, #practice, .setting"))
+    controls = [
+      ".segmented",
+      ".stretch [role=group]",
+      ".speed input",
+      ".setting",
+      ".work-up",
+      ".start",
+    ]
+    expect_in_view(tab, controls, F64(width), 2000.0)
+  }
+}
