@@ -35,8 +35,9 @@ pub fn press(key: KeyEvent) {
   }
 }
 
-// A menu keeps its keys, and Space presses an ordinary button or a switch. But after a click on the score or
-// the drum, Space should start the music and not undo that click, so those take only Enter.
+// A menu keeps its keys, and Space presses an ordinary button or a switch. But after a click on the
+// score or the drum, Space should start the music and not undo that click, so those take only
+// Enter.
 fn belongs_to_a_control(key: KeyEvent) -> Bool {
   has_focus("[role=menu], [role=menuitem]")
     or (key.key == " " and has_focus("button:not(.plain), [role=switch]"))

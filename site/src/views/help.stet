@@ -29,7 +29,18 @@ pub view Help(on.close) {
           " one between the beats."
         </p>
         <h3>"Practicing"</h3>
-        <p>"Turn off “You”, turn on “Click”, slow down, and play your part yourself."</p>
+        <p>
+          "Press "
+          <b>"Practice"</b>
+          ", choose a part, a stretch and a speed, and start. After a bar's count-in, the stretch goes round and round while you play along on the drum, or on F and J. In the tenant's part, bass stands for low and slap for high. Turn off “You” or “Tenant” to play that part alone. Your duet isn't changed."
+        </p>
+        <p>
+          "The first tap near a stroke is marked right if it's within 50 ms, and otherwise early or late, unless it's the wrong sound. A stroke with no tap is missed, and any other tap is extra. A round is "
+          <b>"clean"</b>
+          " if it's all right, with nothing extra. With "
+          <b>"Work up"</b>
+          " on, two clean rounds in a row add 4 bpm, up to the duet's tempo. When you stop, the tenant leaves you a note on what to practice next."
+        </p>
       </div>
       <div>
         <h3>"The terms of the lease"</h3>
