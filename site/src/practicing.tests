@@ -6,7 +6,12 @@ import ./listening { heard }
 pub fn set_up(tab: BrowserTab, first: Int, last: Int, speed: Int = 60, part: Str = "My part") {
   if tab.count(css("#practice")) == 0 { tab.press_in("Practice", "enter") }
   tab.press_in(part, "enter")
-  for (slider, value) in [("First beat", 1), ("Last beat", last), ("First beat", first), ("Speed", speed)] {
+  for (slider, value) in [
+    ("First beat", 1),
+    ("Last beat", last),
+    ("First beat", first),
+    ("Speed", speed),
+  ] {
     tab.type(slider, "{value}")
   }
 }

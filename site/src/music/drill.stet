@@ -59,7 +59,13 @@ pub fn Drill.advance(edit self, time: Int, goal: Tempo?) {
   claim @taps_held() == old @taps_held()
     or (@speed > old @speed and @taps_held() == old @taps_held() - 1)
 
-  while time >= @round_end() { @finish_round(goal) }
+  while time >= @round_end() {
+    invariant @taps_held() == old @taps_held()
+      or (@speed > old @speed and @taps_held() == old @taps_held() - 1 and @round.ahead is none)
+
+    @finish_round(goal)
+  }
+
   @now = max(@now, time)
 }
 

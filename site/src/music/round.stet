@@ -132,9 +132,23 @@ fn Round.aim(self, time: Int) -> Int? {
   if @has_stroke(before) { before } else { none }
 }
 
+spec fn Round.open_aim(self, time: Int) -> Int? {
+  position = try @aim(time)
+  is_open = if position < @slots.size { @slots[position].tap is none } else { @ahead is none }
+  if is_open { position } else { none }
+}
+
 pub fn Round.judge(edit self, time: Int, sound: Sound) {
   require time < @length()
   claim @sounds() == old @sounds() and @step == old @step
+
+  // The first tap that's aimed at a stroke decides it, and any other is extra where it falls.
+  claim if old @open_aim(time) is some(position) {
+    tap = Tap { sound, lateness: time - position * @step }
+    if position < @slots.size { @slots[position].tap == tap } else { @ahead == tap }
+  } else if time >= 0 {
+    @slots[time / @step].extras == (old @slots)[time / @step].extras + 1
+  }
 
   // A verdict is never changed.
   claim every i, slot in old @slots { slot.tap is none or @slots[i].tap == slot.tap }

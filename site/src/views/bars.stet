@@ -8,7 +8,9 @@ pub table Bar | number: Int | start: Step {
 
 pub fn Bar.end(self) -> Int { @start + steps_per_bar }
 
-pub fn Bar.other(self) -> Bar { if self == :first { :second } else { :first } }
+pub fn Bar.other(self) -> Bar {
+  if self == :first { :second } else { :first }
+}
 
 // Whether the bar has any of the steps from `start` up to `end`.
 pub fn Bar.meets(self, start: Int, end: Int) -> Bool { start < @end() and @start < end }

@@ -29,7 +29,9 @@ view StretchFrame(bar: Bar) {
 
   <div class="overlay">
     <div class="lane">
-      if bar.start < @start { <div class="shade" style.grid-column="1 / {bar.line_at(@start)}"></div> }
+      if bar.start < @start {
+        <div class="shade" style.grid-column="1 / {bar.line_at(@start)}"></div>
+      }
       if bar.meets(@start, @end) {
         <div
           class="stretch-frame"
@@ -38,7 +40,9 @@ view StretchFrame(bar: Bar) {
           style.grid-column="{bar.line_at(@start)} / {bar.line_at(@end)}"
         ></div>
       }
-      if @end < bar.end() { <div class="shade" style.grid-column="{bar.line_at(@end)} / -1"></div> }
+      if @end < bar.end() {
+        <div class="shade" style.grid-column="{bar.line_at(@end)} / -1"></div>
+      }
     </div>
   </div>
 }

@@ -65,7 +65,11 @@ view PracticeButton() {
     aria-expanded={practice.is_open}
     data-tip="Loop a stretch, play along, and see how you did"
     on.click={
-      if practice.is_running { transport.toggle_practicing() } else { practice.set_open(not practice.is_open) }
+      if practice.is_running {
+        transport.toggle_practicing()
+      } else {
+        practice.set_open(not practice.is_open)
+      }
     }
   >
     <Icon name={icons.target}/>
