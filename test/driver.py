@@ -97,7 +97,7 @@ def visits(script):
 
 def record(steps, timer_lateness=0, latency=0):
     """Takes the steps on the page, and returns the output's left and right samples."""
-    seconds = 2 + sum(step[1] for step in steps if step[0] == "wait") // 1000
+    seconds = 2 + sum(step[1] for step in steps if step[0] in ("wait", "stall")) // 1000
     plan = dict(steps=steps, seconds=seconds, rate=RATE, timer_lateness=timer_lateness, latency=latency)
     with visits("listen.js") as visit:
         samples = array.array("f", visit(plan, link=DUET))

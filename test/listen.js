@@ -60,7 +60,7 @@
         const [id, timer] = [...timers].sort(([, a], [, b]) => a.due - b.due)[0] ?? [];
         if (!timer || timer.due > end) return moveTo(end);
         timers.delete(id);
-        moveTo(timer.due);
+        moveTo(Math.max(timer.due, now));
         timer.run();
         await settle();
       }
@@ -69,6 +69,11 @@
     click(label) {
       const buttons = [...document.querySelectorAll("button")];
       buttons.find((button) => (button.ariaLabel ?? button.textContent).startsWith(label)).click();
+    },
+
+    // Time passes with no timer running, as it does on a busy page.
+    stall(milliseconds) {
+      moveTo(now + milliseconds);
     },
 
     // A phone does this when a call comes in.

@@ -78,5 +78,32 @@ class Speaker(unittest.TestCase):
         ], latency=200)
 
 
+class Practice(unittest.TestCase):
+    """At the duet's 50 bpm, the first round leaves the page 5050 ms after the press, and takes 9600."""
+
+    maxDiff = None
+    START = [("click", "Practice"), ("click", "Start practice")]
+    COUNT_IN = [("click", 0), ("click", 1200), ("click", 2400), ("click", 3600)]
+
+    def test_the_count_in_and_the_rounds_are_on_the_millisecond_though_timers_are_late(self):
+        sounds = listen(self.START + [("wait", 14800), ("click", "Stop practice")], timer_lateness=40)
+        self.assertEqual(from_first(sounds), self.COUNT_IN + [
+            ("bass! left", 4800), ("slap left", 5400), ("low_knock! right", 6300), ("high_knock right", 6900),
+            ("bass left", 9600), ("slap! left", 10200), ("high_knock! right", 11700), ("bass! left", 14400),
+        ])
+
+    def test_a_stall_drops_the_steps_that_it_covers_and_keeps_the_beat(self):
+        sounds = listen(self.START + [("wait", 5200), ("stall", 1600), ("wait", 500)])
+        self.assertEqual(from_first(sounds), self.COUNT_IN + [("bass! left", 4800), ("high_knock right", 6900)])
+
+    def test_taps_are_judged_by_the_latency_that_the_device_reports(self):
+        record(self.START + [
+            ("wait", 5250), ("click", "Thump"), ("wait", 600), ("click", "Slap the edge"),
+            ("wait", 4200), ("click", "Thump"), ("wait", 600), ("click", "Slap the edge"),
+            ("wait", 4300), ("click", "Stop practice"),
+            ("expect_text", "I heard 1 round, 1 clean. On average you were dead on time."),
+        ], latency=200)
+
+
 if __name__ == "__main__":
     unittest.main()
