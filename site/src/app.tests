@@ -1,4 +1,4 @@
-import test_tabs { css, open_tab }
+import test_tabs { css, open_tab, wait }
 
 with test_tabs
 
@@ -43,4 +43,17 @@ test "each slider and toolbar button is whole and wide enough to use, at any wid
       expect controls[..i].filter(other => other.overlaps(box)) == []
     }
   }
+}
+
+test "a practice stands up to someone who presses everything" {
+  set_time_limit(180s)
+  tab = open_tab("/")
+
+  // The wide window is too tall to scroll. When a reload leaves the page too short for its old
+  // scroll position, a step's own scrolling is undone in mid-click, though a wheel's isn't.
+  (width, height) = each((390, 800), (1280, 2000))
+  tab.resize(width, height)
+  tab.press("p")
+  wait(9s)
+  tab.run_random_steps(30)
 }

@@ -32,7 +32,7 @@ pub view Help(on.close) {
         <p>
           "Press "
           <b>"Practice"</b>
-          ", choose a part, a stretch and a speed, and start. After a bar's count-in, the stretch goes round and round while you play along on the drum, or on F and J. In the tenant's part, bass stands for low and slap for high. Turn off “You” or “Tenant” to play that part alone. Your duet isn't changed."
+          ", choose a part, a stretch and a speed, and start. After a bar's count-in, the stretch goes round and round while you play along on the drum, or on F and J. In the tenant's part, bass stands for low and slap for high. Turn off “You” or “Tenant” to carry that part by yourself. Your duet isn't changed."
         </p>
         <p>
           "The first tap near a stroke is marked right if it's within 50 ms, and otherwise early or late, unless it's the wrong sound. A stroke with no tap is missed, and any other tap is extra. A round is "
