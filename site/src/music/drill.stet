@@ -60,6 +60,7 @@ pub fn Drill.advance(edit self, time: Int, goal: Tempo?) {
     or (@speed > old @speed and @taps_held() == old @taps_held() - 1)
 
   while time >= @round_end() {
+    invariant @speed >= old @speed
     invariant @taps_held() == old @taps_held()
       or (@speed > old @speed and @taps_held() == old @taps_held() - 1 and @round.ahead is none)
 
@@ -71,7 +72,10 @@ pub fn Drill.advance(edit self, time: Int, goal: Tempo?) {
 
 fn Drill.finish_round(edit self, goal: Tempo?) {
   claim @finished == old @finished + [old @round]
-  spec has_earned = old @round.is_clean() and old @follows_a_clean_round()
+  spec has_earned = old @round.is_clean()
+    and old @finished.last() is some(before)
+    and before.is_clean()
+    and before.step == old @round.step
   claim @speed
     == if has_earned and goal is some(tempo) and old @speed < tempo {
       min(old @speed + 4, tempo)

@@ -107,6 +107,10 @@ pub proof fn tally_adds_up(round: Round) {
 
 // Whether a stroke is played this many steps after the round begins. A count-in has none.
 fn Round.has_stroke(self, position: Int) -> Bool {
+  claim if position < 0 { not result }
+  claim if 0 <= position < @slots.size { result == (@slots[position].sound != :rest) }
+  claim if position == @slots.size { result == (@slots[0].sound != :rest) }
+
   position >= 0 and @slots[position % @slots.size].sound != :rest
 }
 
