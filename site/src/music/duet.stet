@@ -169,7 +169,7 @@ spec fn is_carried_over(pin: Reply, kept: Reply, pattern: Pattern) -> Bool {
 }
 
 // Adds a pin from before the pattern or mood changed, or says why it can't stay.
-fn Duet.carry_over(edit self, pin: Reply) {
+pub fn Duet.carry_over(edit self, pin: Reply) {
   proved require pin.is_pinned
   proved require every other in @replies { other.answer.is_apart_from(pin.answer) }
   claim never panics
@@ -260,7 +260,7 @@ fn Duet.fill_gaps(edit self) {
 }
 
 // Looks for a figure where it was, and then anywhere else in the pattern.
-fn find_again(figure: Phrase, pattern: Pattern) -> Phrase? {
+pub fn find_again(figure: Phrase, pattern: Pattern) -> Phrase? {
   claim if result is some(found) {
     found.sounds == figure.sounds and found.is_played_in(pattern)
   }

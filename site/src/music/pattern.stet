@@ -43,6 +43,13 @@ pub fn Pattern.with_stroke(self, step: Step, stroke: Stroke) -> Pattern {
   changed
 }
 
+pub fn Pattern.with_first_bar_twice(self) -> Pattern {
+  var changed = self
+  for step in 0..steps_per_bar { changed.strokes[step + steps_per_bar] = @strokes[step] }
+
+  changed
+}
+
 // Gives one symbol for each step, as in "B--bS---…".
 pub fn Pattern.notation(self) -> Text { @strokes.map(stroke => "{stroke.symbol}").join("") }
 
