@@ -12,6 +12,13 @@ test "the page fits a phone, a tablet and a laptop, with Play on the first scree
   }
 }
 
+test "a laptop has room for the toolbar on one line" {
+  set_time_limit(120s)
+  tab = open_tab("/")
+  tab.resize(1280, 800)
+  expect tab.bounding_box(css(".toolbar")).height == tab.bounding_box("Play").height
+}
+
 test "a dial's needle can be dragged from anywhere on its face" {
   set_time_limit(120s)
   tab = open_tab("/")
@@ -35,7 +42,7 @@ test "each slider and toolbar button is whole and wide enough to use, at any wid
     sliders = tab.bounding_boxes(css("input[type=range]"))
     buttons = tab.bounding_boxes(css(".toolbar button"))
     expect sliders.size == 3 and sliders.filter(box => box.width < 80.0) == []
-    expect buttons.size == 13 and buttons.filter(box => box.width < 24.0) == []
+    expect buttons.size == 14 and buttons.filter(box => box.width < 24.0) == []
 
     controls = sliders + buttons
     for i, box in controls {

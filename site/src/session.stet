@@ -10,6 +10,7 @@ import ./music/labels { Labels }
 import ./music/mood { Mood, Syncopation, Talkativeness }
 import ./music/pattern { Pattern, Sound, Step, Stroke, stroke_of }
 import ./music/piece { Piece }
+import ./music/repeating
 import ./music/reply { Reply, count_knocks }
 import ./music/tempo { Tempo }
 import ./messages
@@ -40,6 +41,7 @@ pub live current = @piece.duet
 pub live tempo = @piece.tempo
 pub live can_undo = @history.can_undo()
 pub live can_redo = @history.can_redo()
+pub live can_repeat = repeating.can_repeat(@current)
 pub live knocks = knocks_of(@current)
 pub live pinned_knock_count = count_knocks(@current.pins())
 pub live labels = Labels.of(@current)
@@ -80,6 +82,12 @@ pub fn toggle_accent(step: Step) {
 }
 
 pub fn set_pattern(pattern: Pattern) { adapt(pattern, @current.mood) }
+
+pub fn repeat_first_bar() {
+  repeat_from(copy @current) catch conflict {
+    offer_to_unpin(@current.pattern.with_first_bar_twice(), conflict, is_repeat: true)
+  }
+}
 
 // The dial stops at the knocks that are pinned.
 pub fn set_talkativeness(wanted: Talkativeness) {
@@ -143,8 +151,10 @@ fn adapt(pattern: Pattern, mood: Mood, dial: Dial? = none) {
   change_to(next, dial: dial)
 }
 
+fn repeat_from(duet: Duet) { change_to(repeating.repeated(duet)) }
+
 // Any other change withdraws the offer, so the duet is still the same when it's accepted.
-action offer_to_unpin(pattern: Pattern, conflict: Conflict) {
+action offer_to_unpin(pattern: Pattern, conflict: Conflict, is_repeat: Bool = false) {
   restart if running
 
   @in_the_way = @current.pins_against(pattern)
@@ -152,7 +162,7 @@ action offer_to_unpin(pattern: Pattern, conflict: Conflict) {
   if await toasts.show_with_button(explain(conflict), "Unpin {pins} and go ahead", kind: :warning) {
     var freed = copy @current
     for pin in @in_the_way { freed.set_pinned(pin.answer.start, false) }
-    change_to(freed.adapted_to(pattern, freed.mood))
+    if is_repeat { repeat_from(freed) } else { change_to(freed.adapted_to(pattern, freed.mood)) }
   }
 
   @in_the_way = []

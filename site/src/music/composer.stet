@@ -58,7 +58,7 @@ pub fn something_new(pattern: Pattern, mood: Mood, pinned: [Reply], part: [Sound
 }
 
 // Why a part has fewer knocks than the dial allows. One that's `:kept` could have more, but a save,
-// a link or unpinning has left it as it was.
+// a link, unpinning or repeating bar 1 has left it as it was.
 pub type Shortfall = nothing_to_borrow | no_gap | too_square | lone_knocks | kept
 
 pub fn shortfall(pattern: Pattern, mood: Mood, part: [Reply]) -> Shortfall? {

@@ -1,5 +1,5 @@
-.toolbar, .group, .tempo { display: flex; align-items: center; }
-.toolbar { flex-wrap: wrap; gap: 0.6rem 1rem; }
+.toolbar, .tools, .group, .tempo { display: flex; align-items: center; }
+.toolbar { flex-wrap: wrap; gap: 0.6rem 0.75rem; }
 .group { gap: 0.35rem; }
 .play { min-width: 6.5rem; min-height: 2.6rem; font-size: 1.05rem; }
 
@@ -12,11 +12,14 @@
 .practice[aria-expanded="true"] { box-shadow: inset 0 0 0 2px var(--lamp); color: var(--lamp); }
 
 .tempo { gap: 0.5rem; font-variant-numeric: tabular-nums; white-space: nowrap; }
-.tempo input { width: 6.5rem; }
+.tempo input { width: 5.5rem; }
 .tempo span { width: 3.6rem; }
 
 .hearing [aria-pressed="false"] { color: var(--muted-foreground); }
-.pattern-tools { margin-left: auto; }
+
+.tools { flex-wrap: wrap; justify-content: center; margin-left: auto; }
+.pattern-tools, .page-tools { gap: 0; }
+.pattern-tools .ghost { padding-inline: 0.5rem; }
 
 @media (width < 640px) {
   .toolbar { justify-content: center; gap: 0.5rem 0.4rem; }
@@ -25,6 +28,6 @@
   .tempo { flex: 1 0 9rem; gap: 0.3rem; }
   .tempo input { flex: 1; width: 3.5rem; }
   .hearing { gap: 0.2rem; }
-  .pattern-tools { margin: 0 auto 0 0; }
-  .pattern-tools, .page-tools { gap: 0; }
+  .tools { flex-basis: 100%; gap: 0.2rem 0.75rem; }
+  .pattern-tools, .page-tools { flex-grow: 1; justify-content: space-around; }
 }

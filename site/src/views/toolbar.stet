@@ -35,8 +35,10 @@ pub view Toolbar() {
       <PartToggle drummer={:tenant} title="Tenant"/>
       <SoundToggle title="Click" is_on={transport.has_click} on.toggle={transport.toggle_click()}/>
     </div>
-    <PatternTools/>
-    <PageTools/>
+    <div class="tools">
+      <PatternTools/>
+      <PageTools/>
+    </div>
   </div>
 }
 
@@ -88,12 +90,10 @@ view PatternTools() {
       <Icon name={icons.eraser}/>
       "Clear"
     </button>
-    <IconButton title="Undo" disabled={not session.can_undo} on.click={session.go_back()}>
-      <Icon name={icons.undo_2}/>
-    </IconButton>
-    <IconButton title="Redo" disabled={not session.can_redo} on.click={session.go_forward()}>
-      <Icon name={icons.redo_2}/>
-    </IconButton>
+    <button class="ghost" disabled={not session.can_repeat} on.click={session.repeat_first_bar()}>
+      <Icon name={icons.repeat}/>
+      "Repeat bar 1"
+    </button>
   </div>
 }
 
@@ -101,6 +101,12 @@ view PageTools() {
   var shows_help = false
 
   <div class="group page-tools">
+    <IconButton title="Undo" disabled={not session.can_undo} on.click={session.go_back()}>
+      <Icon name={icons.undo_2}/>
+    </IconButton>
+    <IconButton title="Redo" disabled={not session.can_redo} on.click={session.go_forward()}>
+      <Icon name={icons.redo_2}/>
+    </IconButton>
     <IconButton title="Copy a link" on.click={session.copy_link()}>
       <Icon name={icons.link}/>
     </IconButton>
