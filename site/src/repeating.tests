@@ -35,6 +35,7 @@ test "one press makes the bars alike, and the copy has its own bracket, card and
   expect tab.name_of(css(".second .answer")) == "Pin A quoted, on bar 2, beat 2"
   expect tab.count(css(`.second .ribbon[d^="M 16 0"]`)) == 1
   expect settings(tab) == ["88", "8", "5"] and tab.is_disabled(repeat)
+  expect tab.count(css(".toast")) == 0
 }
 
 test "a link, a reload and the downloaded loop all have the repeated duet" {
@@ -137,6 +138,21 @@ test "a pin that it would break has to be let go first, and one Undo brings that
   expect parts(tab) == (mine_twice, answer_twice) and pinned(tab) == []
   tab.press_in("Undo", "enter")
   expect (parts(tab), pinned(tab)) == before
+}
+
+test "a message says when a rule has got in the way" {
+  (replies, answer, message) = each(
+    ("0_4_4_8_0.28_31_13_16_28", answer_twice, "borrowed from your old bar 2"),
+    ("0_4_4_8_0.p8_13_22_27_8", "----B-ss--------------B--bs-----", "Pinned replies stay put"),
+    ("0_4_4_8_0.0_4_13_16_0", "----B-ss-----B-s----B-ss--------", "too few knocks"),
+  )
+
+  tab = open_with(replies)
+  before = pinned(tab)
+  tab.click(repeat)
+  expect parts(tab) == (mine_twice, answer) and pinned(tab) == before
+  expect tab.count(css(".toast")) == 1 and tab.has_text(css(".toast"), message)
+  expect settings(tab) == ["88", "8", "5"] and tab.is_disabled(repeat)
 }
 
 test "practice carries on if its strokes are the same, and otherwise starts over" {

@@ -10,7 +10,7 @@ import ./music/labels { Labels }
 import ./music/mood { Mood, Syncopation, Talkativeness }
 import ./music/pattern { Pattern, Sound, Step, Stroke, stroke_of }
 import ./music/piece { Piece }
-import ./music/repeating
+import ./music/repeating { Hitch }
 import ./music/reply { Reply, count_knocks }
 import ./music/tempo { Tempo }
 import ./messages
@@ -151,7 +151,16 @@ fn adapt(pattern: Pattern, mood: Mood, dial: Dial? = none) {
   change_to(next, dial: dial)
 }
 
-fn repeat_from(duet: Duet) { change_to(repeating.repeated(duet)) }
+fn repeat_from(duet: Duet) {
+  change_to(repeating.repeated(duet))
+  for hitch in repeating.hitches(duet, @current) { messages.show(explain_hitch(hitch)) }
+}
+
+table explain_hitch(hitch: Hitch) -> Str {
+  :figure_lost    => "The tenant dropped what it had borrowed from your old bar 2."
+  :pin_stays      => "Pinned replies stay put, so the tenant's two bars differ."
+  :too_few_knocks => "The talkativeness allows too few knocks to say every reply twice."
+}
 
 // Any other change withdraws the offer, so the duet is still the same when it's accepted.
 action offer_to_unpin(pattern: Pattern, conflict: Conflict, is_repeat: Bool = false) {

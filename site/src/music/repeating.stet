@@ -27,6 +27,23 @@ pub fn can_repeat(duet: Duet) -> Bool {
   next.replies.size != duet.replies.size or next.replies.any(reply => not duet.replies.has(reply))
 }
 
+// A rule that kept the tenant from repeating just what it said in bar 1.
+pub type Hitch = figure_lost | pin_stays | too_few_knocks
+
+// `after` is what repeating made of `before`.
+pub fn hitches(before: Duet, after: Duet) -> List<Hitch> {
+  answers = after.replies.map(reply => reply.answer)
+  originals = before.replies.filter(is_in_first_bar).map(reply => reply.answer)
+  copies = originals.filter(answer => answers.has(answer)).map(a_bar_later)
+  pins = after.pins().filter(pin => not is_in_first_bar(pin)).map(pin => pin.answer)
+  Hitch.all.filter(hitch => match hitch {
+    :figure_lost => copies.size < originals.size
+    :pin_stays => not copies.is_empty() and pins.any(pin => not copies.has(pin))
+    :too_few_knocks =>
+      copies.any(it => not answers.has(it) and pins.all(pin => pin.is_apart_from(it)))
+  })
+}
+
 // The pins, and the replies in bar 1 whose knocks the new pattern still plays.
 fn survivors(duet: Duet, pattern: Pattern) -> Duet {
   var next = Duet.unanswered(pattern, duet.mood)
@@ -49,10 +66,7 @@ fn copy_of(original: Reply, pattern: Pattern) -> Reply {
   source = find_in_second_bar(original.source, pattern)
     else find_in_second_bar(original.answer, pattern)
     else original.source
-  Reply {
-    source,
-    answer: Phrase { ..original.answer, start: original.answer.start + steps_per_bar },
-  }
+  Reply { source, answer: a_bar_later(original.answer) }
 }
 
 // Looks for a figure on its own steps of bar 2, and then anywhere else in that bar.
@@ -67,6 +81,10 @@ fn find_in_second_bar(figure: Phrase, pattern: Pattern) -> Phrase? {
   }
 
   none
+}
+
+fn a_bar_later(phrase: Phrase) -> Phrase {
+  Phrase { ..phrase, start: phrase.start + steps_per_bar }
 }
 
 fn is_in_first_bar(reply: Reply) -> Bool { reply.answer.end() <= steps_per_bar }

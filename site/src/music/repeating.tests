@@ -85,6 +85,23 @@ test "moving a ribbon counts as a change, and reordering the replies doesn't" {
   expect not can_repeat(Duet(pattern_of(alike), Mood { talkativeness: 0 }))
 }
 
+test "each hitch is named just when its rule got in the way" {
+  (replies, talkativeness, expected) = each(
+    ("0_4_4_8_0.8_13_22_27_8", 6, ""),
+    ("p0_4_4_8_0.28_31_15_18_28", 6, ""),
+    ("0_4_4_8_0.p16_20_20_24_16", 6, ""),
+    ("p8_13_22_27_8", 6, ""),
+    ("28_31_13_16_28", 6, "figure_lost"),
+    ("0_4_4_8_0.p8_13_22_27_8", 6, "pin_stays"),
+    ("0_4_4_8_0.p0_4_15_18_0", 8, "pin_stays"),
+    ("0_4_4_8_0", 5, "too_few_knocks"),
+    ("0_4_4_8_0.28_31_13_16_28.p0_4_29_32_0", 7, "figure_lost pin_stays too_few_knocks"),
+  )
+
+  duet = duet_of(opening, replies, talkativeness: talkativeness)
+  expect hitches(duet, repeated(duet)).map(hitch => "{hitch.name}").join(" ") == expected
+}
+
 // The first step and the sounds of each reply that's left, worked out from the notation.
 fn modeled(duet: Duet) -> List<(Int, Text)>? {
   played = duet.pattern.notation()[..16].repeat(2).lower_ascii()
@@ -130,6 +147,9 @@ test "it matches a plain model, can be saved, and is done in one press" (
     expect next.replies.map(it => written(it.answer)).sorted()
       == part.map(((start, sounds)) => "{sounds}@{start}").sorted()
     expect not can_repeat(next)
+    are_alike =
+      part.filter(it => it.0 < 16).map(it => (it.0 + 16, it.1)) == part.filter(it => it.0 >= 16)
+    expect are_alike == hitches(duet, next).all(hitch => hitch == :figure_lost)
   } else {
     expect next == duet.adapted_to(twice, mood)
   }

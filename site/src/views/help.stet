@@ -20,6 +20,10 @@ pub view Help(on.close) {
           <b>"accent"</b>
           ", which is played harder."
         </p>
+        <p>
+          <b>"Repeat bar 1"</b>
+          " copies your bar 1 into bar 2, and the tenant says its replies from bar 1 again there, with nothing new. A reply that runs over the bar line goes, and with nothing left to repeat, the tenant answers afresh. The terms of the lease come first, so a pin or a low talkativeness can keep a copy out, and a reply goes if you no longer play what it borrowed. One Undo takes it all back."
+        </p>
         <h3>"Listening"</h3>
         <p>
           "The tenant hears your pattern as short "
