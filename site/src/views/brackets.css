@@ -89,8 +89,11 @@
 
 .signpost b { color: var(--figure); font-style: normal; }
 
-@media (width < 820px) {
+@media (width < 820px), (height < 500px) {
   :global(.practicing) .brackets { display: none; }
+}
+
+@media (width < 820px) {
   .ribbons { grid-area: 2 / 1; height: 2.2rem; }
 
   /* They stand at the edge where the ribbons leave. */

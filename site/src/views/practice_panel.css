@@ -30,7 +30,7 @@ p { margin: 0; }
 .review p { flex: 1 1 20rem; color: var(--ink); font: italic 1.05rem/1.25 var(--font-heading); }
 .signed { color: var(--accent-ink); white-space: nowrap; }
 
-@media (width < 820px) {
+@media (width < 820px), (height < 500px) {
   .news { font-size: 0.82rem; line-height: 1.3; }
 
   :global(.practicing) .progress {

@@ -17,7 +17,11 @@ pub view PracticePanel() {
 
     await next_draw()
     if transport.mode is :stopped | :practicing { Window.scroll_into_view("practice") }
-    if practice.is_running { Window.scroll_into_view("marks-second") }
+    while practice.is_running {
+      Window.scroll_into_view("marks-second")
+      await turn_of_the_screen()
+      Window.scroll_into_view("practice")
+    }
   }
 
   <section id="practice" class="panel" aria-label="Practice setup and results">
@@ -77,6 +81,13 @@ pub view PracticePanel() {
       if practice.review is some(review) { <TenantsNote review={review}/> }
     </div>
   </section>
+}
+
+// Waits until the window goes from upright to sideways, or back.
+fn turn_of_the_screen() {
+  upright = "(orientation: portrait)"
+  was_upright = Window.matches_media(upright)
+  while Window.matches_media(upright) == was_upright { await Window.wait_for(["resize"]) }
 }
 
 view TenantsNote(review: Review) {

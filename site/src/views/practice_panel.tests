@@ -1,4 +1,4 @@
-import test_tabs { BoundingBox, BrowserTab, css, open_tab }
+import test_tabs { BoundingBox, BrowserTab, css, open_tab, wait }
 import ../listening { FakeSpeaker }
 import ../practicing { counted_in, set_up, tally }
 import ../sound/speaker { Speaker }
@@ -19,37 +19,52 @@ fn expect_in_view(tab: BrowserTab, selectors: [Str], width: F64, height: F64) {
   }
 }
 
-test "a phone shows both pads, all eight beats of either part and the tally at once" {
+test "either way up, a phone shows both pads, all eight beats of either part and the tally at once" {
   set_time_limit(180s)
   tab = open_tab("/")
-  tab.resize(390, 800)
+  (width, height) = each((390, 800), (844, 390), (667, 375))
+  tab.resize(width, height)
   set_up(tab, 1, 8, speed: 150)
   tab.tap("Start practice")
   for (part, lanes, ending) in [
     ("My part", ".player-part", "10 missed"),
     ("Tenant's part", ".tenant-part", "8 missed, 1 extra"),
   ] {
-    tab.tap(part)
+    // Sideways, reaching for a part that's already chosen would only scroll the score away.
+    if tab.attribute(part, "aria-pressed") == "false" { tab.tap(part) }
     var player = counted_in(tab, speed: 150)
     player.wait_until(0)
     tab.tap("Thump the bass")
     player.wait_until(3300)
     expect tally(tab).ends_with(ending)
-    expect_in_view(tab, [".pad", ".progress", lanes, ".marks"], 390.0, 800.0)
-    expect_in_view(tab, [".round-tally", ".start", ".pad"], 390.0, 800.0)
+    expect_in_view(tab, [".pad", ".progress", lanes, ".marks"], F64(width), F64(height))
+    expect_in_view(tab, [".round-tally", ".start", ".pad"], F64(width), F64(height))
   }
 
   tab.tap("Stop practice")
-  expect_in_view(tab, [".review", ".start"], 390.0, 800.0)
+  expect_in_view(tab, [".review", ".start"], F64(width), F64(height))
 }
 
 test "starting from the foot of the page brings the part back into view" {
   set_time_limit(120s)
   tab = open_tab("/")
-  tab.resize(390, 800)
+  (width, height) = each((390, 800), (844, 390))
+  tab.resize(width, height)
   tab.focus(css(".reply:last-child button:last-child"))
   tab.press("p")
-  expect_in_view(tab, [".pad", ".progress", ".player-part", ".marks"], 390.0, 800.0)
+  expect_in_view(tab, [".pad", ".progress", ".player-part", ".marks"], F64(width), F64(height))
+}
+
+test "turning the phone in the middle of a practice keeps the part in view" {
+  set_time_limit(120s)
+  tab = open_tab("/")
+  tab.resize(390, 844)
+  tab.press("p")
+  for (width, height) in [(844, 390), (390, 844)] {
+    tab.resize(width, height)
+    wait(100ms)
+    expect_in_view(tab, [".pad", ".progress", ".player-part", ".marks"], F64(width), F64(height))
+  }
 }
 
 test "practice's controls are whole and apart, at any width" {

@@ -82,3 +82,8 @@
   .score { --gutter: 2.5rem; grid-template-columns: minmax(0, 1fr); }
   .bar :global(.lane-title) { padding-left: 0.25rem; font-size: 0.65rem; }
 }
+
+/* A smaller phone that's held sideways hasn't the height to practice one bar above the other. */
+@media (width < 820px) and (height < 500px) and (orientation: landscape) {
+  :global(.practicing) .score { grid-template-columns: repeat(2, minmax(0, 1fr)); }
+}
