@@ -90,7 +90,7 @@ pub spec fn Duet.keeps(self, pin: Reply) -> Bool {
 }
 
 // Whether the pattern has these sounds and rests in a row, anywhere in the two bars.
-spec fn has_figure(pattern: Pattern, sounds: [Sound]) -> Bool {
+pub spec fn has_figure(pattern: Pattern, sounds: [Sound]) -> Bool {
   any start in 0..=step_count - sounds.size {
     every i, sound in sounds { pattern.strokes[start + i].sound == sound }
   }
@@ -102,7 +102,7 @@ spec fn accents_a_knock(pattern: Pattern, reply: Reply) -> Bool {
   }
 }
 
-spec fn would_break(pattern: Pattern, pin: Reply) -> Bool {
+pub spec fn would_break(pattern: Pattern, pin: Reply) -> Bool {
   accents_a_knock(pattern, pin) or not has_figure(pattern, pin.source.sounds)
 }
 
