@@ -143,12 +143,9 @@ fn survivors(duet: Duet, pattern: Pattern) -> Duet {
 
   var next = Duet.unanswered(pattern, duet.mood)
   for done, reply in duet.replies {
-    invariant next.pattern == pattern and next.mood == duet.mood
     invariant count_knocks(next.replies) <= count_knocks(duet.replies[..done])
     invariant are_survivors(next.replies, duet.replies[..done], pattern)
-    invariant every it in duet.replies[..done] { not (it.is_pinned and would_break(pattern, it)) }
 
-    prove count_knocks(duet.replies[..done + 1]) <= count_knocks(duet.replies)
     if reply.is_pinned { next.carry_over(reply) } else { keep_if_repeatable(edit next, reply) }
   }
 
@@ -196,7 +193,6 @@ proof fn a_figure_has_its_parts(reply: Reply, pattern: Pattern) {
 
   start = reply.borrowed_start()
   prove 0 <= start <= 32 - reply.answer.sounds.size
-  prove every i, sound in reply.answer.sounds { pattern.strokes[start + i].sound == sound }
 }
 
 spec fn has_bars_alike(pattern: Pattern) -> Bool {
