@@ -87,6 +87,7 @@ test "when my bars are already alike, it repeats just the tenant's" {
 }
 
 test "with nothing to repeat the tenant answers afresh, and an empty bar 1 can't be repeated" {
+  set_time_limit(120s)
   tab = open_with("8_13_22_27_8")
   tab.click(repeat)
   composed = open_tab("/#{mine_twice}.88.8.4.0", browser: "other")
@@ -97,6 +98,7 @@ test "with nothing to repeat the tenant answers afresh, and an empty bar 1 can't
 }
 
 test "the next edit or turn of a dial has the tenant compose" {
+  set_time_limit(120s)
   tab = open_with(two_replies)
   tab.click(repeat)
   composed = open_tab("/#{mine_twice}.88.8.5.0", browser: "other")

@@ -21,6 +21,7 @@ type Move =
   | flip_pin(u8)
   | ask_again
   | reload
+  | repeat_first_bar
 
 // Stet would try 200 generated lists, which takes minutes on a page. A few long ones go deeper.
 fn random_moves(seed: Int, count: Int) -> List<Move> {
@@ -131,6 +132,11 @@ fn expect_rules_through(moves: [Move]) {
       }
       :ask_again => tab.press_in("Ask again", "enter")
       :reload => tab.reload()
+      :repeat_first_bar => if not tab.is_disabled("Repeat bar 1") {
+        first_bar = player_part(tab)[..16]
+        tab.press_in("Repeat bar 1", "enter")
+        expect player_part(tab).starts_with(first_bar)
+      }
     }
 
     shown = cards(tab)
@@ -154,4 +160,12 @@ test "the rules hold through one of each move" {
 test "the rules hold whatever the player does" {
   set_time_limit(180s)
   expect_rules_through(random_moves(each(0..4), 25))
+}
+
+test "the rules hold when bar 1 is repeated after every move" {
+  set_time_limit(180s)
+  var moves = List<Move>()
+  for move in random_moves(each(4..6), 10) { moves.extend([move, Move.repeat_first_bar]) }
+
+  expect_rules_through(moves)
 }
