@@ -6,7 +6,7 @@ import ./reply { Reply }
 
 const color_count = 6
 
-// There's a letter for each of 32 strokes and 16 pins, which is more figures than there can be.
+// There's a letter for each of 32 strokes and 16 replies, which is more figures than there can be.
 const letters = "ABCDEFGHIJKLMNOPQRSTUVWXYZabcdefghijklmnopqrstuv"
 
 pub data Label { letter: Char, color: Int }
@@ -62,7 +62,7 @@ fn brackets_of(duet: Duet) -> List<Bracket> {
   brackets.sorted_by(bracket => bracket.place.start)
 }
 
-// After an edit, the tenant may group the strokes differently from when a reply was pinned. That
+// After an edit, the tenant may group the strokes differently from when a reply was made. That
 // reply's figure is still in the pattern, so it's added to the ones that are found.
 fn figures_of(duet: Duet) -> List<Figure> {
   claim every reply in duet.replies {

@@ -20,10 +20,6 @@ pub view Help(on.close) {
           <b>"accent"</b>
           ", which is played harder."
         </p>
-        <p>
-          <b>"Repeat bar 1"</b>
-          " copies your bar 1 into bar 2, and the tenant says its replies from bar 1 again there, with nothing new. A reply that runs over the bar line goes, and with nothing left to repeat, the tenant answers afresh. The terms of the lease come first, so a pin or a low talkativeness can keep a copy out, and a reply goes if you no longer play what it borrowed. One Undo takes it all back."
-        </p>
         <h3>"Listening"</h3>
         <p>
           "The tenant hears your pattern as short "
@@ -54,6 +50,11 @@ pub view Help(on.close) {
           <li>"No more knocks than the dial allows."</li>
           <li>"Pinned replies stay put."</li>
         </ol>
+        <h3>"Repeating"</h3>
+        <p>
+          <b>"Repeat bar 1"</b>
+          " copies your bar 1 into bar 2, and the tenant says its replies from bar 1 again there, with nothing new. A reply that runs over the bar line goes, and with nothing left to repeat, the tenant answers afresh. The terms of the lease come first, so a pin or a low talkativeness can keep a copy out, and a reply goes if you no longer play what it borrowed. One Undo takes it all back."
+        </p>
         <h3>"Keys"</h3>
         <shortcuts.Sheet commands={keys.commands}/>
       </div>
