@@ -218,3 +218,45 @@ test "what a tab that's still on the older page saves is listed, and displaces n
   tab.reload()
   expect tab.value("Tempo") == "102" and earlier_duets(tab) == titles
 }
+
+const my_pattern = "B-ss--s-B--bS---B-ss--------S-s-"
+const friends_pattern = "B-ss--s-B--bS---B-ssb-------S-s-"
+const friends_bass = "Bass on bar 2, beat 2"
+const friends_link = "/#n83.{friends_pattern}.88.8.5.73.16_20_24_28_16.28_31_13_16_28.0_4_7_11_0"
+
+fn write_my_duet() -> BrowserTab {
+  tab = open_tab("/")
+  tab.press_in("Slap on bar 1, beat 2&", "enter")
+  tab
+}
+
+test "my duet is kept though a friend's is the same as it for a moment" {
+  set_time_limit(120s)
+  tab = write_my_duet()
+  mine = (player_part(tab), tenant_part(tab))
+  tab.visit(friends_link)
+  tab.press_in(friends_bass, "enter")
+  expect (player_part(tab), tenant_part(tab)) == mine and mine.0 == my_pattern
+  (reloads, button) = each((false, friends_bass), (false, "Undo"), (true, friends_bass))
+  if reloads { tab.reload() }
+  tab.press_in(button, "enter")
+
+  tab.reload()
+  expect player_part(tab) == friends_pattern
+  expect earlier_duets(tab) == ["Earlier duet 1, at 88 bpm"]
+  choose(tab, "Earlier duet 1, at 88 bpm")
+  expect (player_part(tab), tenant_part(tab)) == mine
+}
+
+test "an earlier duet stays listed while another's tempo passes through its own" {
+  set_time_limit(120s)
+  tab = write_my_duet()
+  tab.visit("/#{my_pattern}.92.8.5.73.16_20_24_28_16.28_31_13_16_28.28_31_20_23_28.6_13_9_10_6")
+  for _ in 0..5 { tab.press_in("Tempo", "left") }
+  tab.reload()
+  expect tab.value("Tempo") == "87" and earlier_duets(tab) == ["Earlier duet 1, at 88 bpm"]
+
+  choose(tab, "Earlier duet 1, at 88 bpm")
+  tab.press_in(friends_bass, "enter")
+  expect earlier_duets(tab) == ["Earlier duet 1, at 87 bpm"]
+}
