@@ -1,5 +1,5 @@
 import test_tabs { BrowserTab, css, open_blank_tab, open_tab, role }
-import ./reading { first_answer, first_pattern, is_still_pinned, player_part, reply_b, tenant_part }
+import ./reading { earlier_duets, first_answer, first_pattern, is_still_pinned, player_part, reply_b, tenant_part }
 
 with test_tabs
 
@@ -71,13 +71,6 @@ test "a link whose figure is too long isn't opened" {
 }
 
 const second_link = "/#B-b-----------------------------.130.0.5.0"
-
-fn earlier_duets(tab: BrowserTab) -> List<Text> {
-  tab.press_in("Grooves", "enter")
-  titles = tab.texts(role(:menuitem)).filter(title => title.starts_with("Earlier"))
-  tab.press("escape")
-  titles
-}
 
 fn choose(tab: BrowserTab, title: Str) {
   for button in ["Grooves", title] { tab.press_in(button, "enter") }

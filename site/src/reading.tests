@@ -1,5 +1,5 @@
-// Reads the score back from the page, in the pattern's notation.
-import test_tabs { BrowserTab, css }
+// Reads the score back from the page, in the pattern's notation, and the list of earlier duets.
+import test_tabs { BrowserTab, css, role }
 import ./music/pattern { place_of }
 
 pub const first_pattern = "B-ss----B--bS---B-ss--------S-s-"
@@ -26,6 +26,13 @@ pub fn tenant_part(tab: BrowserTab) -> Text {
     slaps: places(tab, ".knock.slap"),
     accents: places(tab, ".knock.accented"),
   )
+}
+
+pub fn earlier_duets(tab: BrowserTab) -> List<Text> {
+  tab.press_in("Grooves", "enter")
+  titles = tab.texts(role(:menuitem)).filter(title => title.starts_with("Earlier"))
+  tab.press("escape")
+  titles
 }
 
 // Each match says something like "Slap on bar 1, beat 2&".

@@ -1,0 +1,78 @@
+// Goes among duets in two tabs at random, and compares what's kept with a plain model. The duets
+// differ only in tempo, and there are just three tempos, so they're often identical.
+import random
+import test_tabs { BrowserTab, open_tab }
+import ./reading { earlier_duets }
+
+with test_tabs
+
+// Two duets are the same one only if they have the same name.
+data Named { name: Int, tempo: Int }
+
+// A tab shows the latest duet, unless it has opened a link.
+data Model { latest: Named, listed: List<Named> = [], linked: List<Named?> = [none, none] }
+
+fn Model.shown_in(self, tab: Int) -> Named { @linked[tab] else @latest }
+
+fn Model.is_saved(self, duet: Named) -> Bool { duet == @latest or @listed.has(duet) }
+
+// A link that's identical to a saved duet counts as that duet.
+fn Model.open(edit self, tab: Int, link: Named) {
+  @linked[tab] = ([@latest] + @listed).first_where(duet => duet.tempo == link.tempo) else link
+}
+
+// Changing a duet replaces only that duet.
+fn Model.change(edit self, tab: Int, to: Named) {
+  before = @shown_in(tab)
+  name = if @is_saved(before) { before.name } else { to.name }
+  @listed = (@listed + [@latest]).filter(duet => duet != before)
+  @latest = Named { ..to, name }
+  @linked[tab] = none
+}
+
+fn link_at(tempo: Int) -> Text { "/#B-s-----------------------------.{tempo}.0.5.0" }
+
+fn press_all(tab: BrowserTab, buttons: [Str]) {
+  for button in buttons { tab.press_in(button, "enter") }
+}
+
+test "a saved duet goes only when it's deleted or changed, however alike the others are" {
+  set_time_limit(180s)
+  var dice = random.new(each(0..6))
+  tabs = [open_tab(link_at(60)), open_tab("/")]
+  tabs[0].type("Tempo", "61")
+  var model = Model { latest: Named { name: 0, tempo: 61 } }
+  for turn in 1..=30 {
+    which = if dice.below(4) == 0 { 1 } else { 0 }
+    (tab, shown) = (tabs[which], model.shown_in(which))
+    other = Named { name: turn, tempo: 60 + (shown.tempo + 1 + dice.below(2)) % 3 }
+    row = dice.below(model.listed.size + 1)
+    match (dice.below(8), model.listed.get(row)) {
+      (0, _) => {
+        tab.reload()
+        if model.linked[which] is not none { model.open(which, Named { ..shown, name: turn }) }
+      }
+      (1, some(_)) => {
+        press_all(tab, ["Grooves", "Delete earlier duet {row + 1}", "Delete"])
+        _ = model.listed.remove(row)
+      }
+      (2 | 3, some(entry)) => {
+        press_all(tab, ["Grooves", "Earlier duet {row + 1}, at {entry.tempo} bpm"])
+        model.linked[which] = entry
+      }
+      (1..=4, _) => {
+        tab.visit(link_at(other.tempo))
+        model.open(which, other)
+      }
+      else => {
+        tab.type("Tempo", "{other.tempo}")
+        model.change(which, other)
+      }
+    }
+
+    for i, page in tabs { expect page.value("Tempo") == "{model.shown_in(i).tempo}" }
+    expect earlier_duets(tab) == List.filled_by(model.listed.size, i => {
+      "Earlier duet {i + 1}, at {model.listed[i].tempo} bpm"
+    })
+  }
+}
