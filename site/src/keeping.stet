@@ -6,12 +6,12 @@ import storage
 import ./music/links
 import ./music/piece { Piece }
 import ./messages
-import ./saves { Saves }
+import ./saves { Save, Saves, Stored }
 
-pub data Earlier { key code: Text, piece: Piece }
+pub data Kept { key save: Save, piece: Piece }
 
 // This is the one area that outlasts a killed browser.
-live slot = storage.slot("saves", Saves {}, area: :unsent)
+live slot = storage.slot("saves", Stored {}, area: :unsent)
 
 // The page used to save in these two. They're only read now, and the first save takes a copy.
 data Shelf { codes: List<Text> = [] }
@@ -21,40 +21,53 @@ live older_piece = storage.slot<Text>("piece", "")
 live older_shelf = storage.slot("shelf", Shelf {})
 
 // Nothing is written as the page opens, since what a kill has taken may not have come back yet.
-live kept = with_older(@slot.value, @older_piece.found, @older_shelf.value.codes)
-live earlier_codes = @kept.earlier
+live saves = with_older(@slot.value, @older_piece.found, @older_shelf.value.codes)
+live earlier_saves = @saves.earlier.map((id, code) => Save { id, code })
 
-pub live saved = Piece.parse(@kept.latest else "")
-pub live earlier = @earlier_codes.filter_map(code => Earlier { code, piece: try Piece.parse(code) })
+pub live saved = read(try @saves.latest)
+pub live earlier = @earlier_saves.filter_map(read)
 pub live has_link = not router.fragment().is_empty()
 pub live linked = links.open(router.fragment())
 
-fn with_older(take all: Saves, latest: Text?, codes: [Text]) -> Saves {
+fn with_older(stored: Stored, latest: Text?, codes: [Text]) -> Saves {
+  var all = Saves.from(stored)
   all.inherit(latest, codes)
   all
 }
 
-// If it fails, the page says so, and the slot holds the change until a later save works.
-pub fn save(piece: Piece, changed_from: Piece?) {
+fn read(save: Save) -> Kept? { Kept { save, piece: try Piece.parse(save.code) } }
+
+pub fn identical_to(piece: Piece) -> Save? {
+  if @saved is some(latest) and latest.piece == piece { return latest.save }
+  @earlier.first_where(entry => entry.piece == piece)?.save
+}
+
+// `from` is how the same duet was last saved, if it has been. If this fails, the page says so, and
+// the slot holds the change until a later save works.
+pub fn save(piece: Piece, from: Save?) -> Save {
   (latest, codes) = (copy @older_piece.found, copy @older_shelf.value.codes)
-  displaced = @slot.change(it => {
-    it.inherit(latest, codes)
-    it.save(piece.code(), changed_from?.code())
+  (before, after) = @slot.change(it => {
+    var all = with_older(it, latest, codes)
+    change = (copy all.latest, all.save(piece.code(), from))
+    it = all.stored()
+    change
   })
 
-  if displaced is some(code) and Piece.parse(code) is not none {
+  if before is some(displaced) and displaced != from and read(displaced) is not none {
     messages.show("Your earlier duet is kept under Grooves.")
   }
 
   // A link stops describing the piece once that's changed.
   drop_link()
+  after
 }
 
-pub fn delete(entry: Earlier) {
+pub fn delete(entry: Kept) {
   (latest, codes) = (copy @older_piece.found, copy @older_shelf.value.codes)
   @slot.change(it => {
-    it.inherit(latest, codes)
-    it.delete_earlier(entry.code)
+    var all = with_older(it, latest, codes)
+    all.delete_earlier(entry.save)
+    it = all.stored()
   })
 }
 

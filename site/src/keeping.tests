@@ -1,5 +1,7 @@
 import test_tabs { BrowserTab, css, open_blank_tab, open_tab, role }
-import ./reading { earlier_duets, first_answer, first_pattern, is_still_pinned, player_part, reply_b, tenant_part }
+import ./reading {
+  earlier_duets, first_answer, first_pattern, is_still_pinned, player_part, reply_b, tenant_part,
+}
 
 with test_tabs
 
@@ -126,7 +128,7 @@ test "a save that can't be read is kept, for a version of the page that can" {
   tab.store(:local, "piece", `"nonsense"`)
   tab.visit("/")
   tab.type("Tempo", "60")
-  expect json.decode<Saves>(tab.stored(:unsent, "saves") else "").earlier == ["nonsense"]
+  expect json.decode<Stored>(tab.stored(:unsent, "saves") else "").earlier == ["nonsense"]
   expect earlier_duets(tab) == []
 }
 
@@ -252,4 +254,46 @@ test "an earlier duet stays listed while another's tempo passes through its own"
   choose(tab, "Earlier duet 1, at 88 bpm")
   tab.press_in(friends_bass, "enter")
   expect earlier_duets(tab) == ["Earlier duet 1, at 87 bpm"]
+}
+
+test "a duet that Undo comes back to is still the one that's listed, even after a reload" {
+  tab = open_tab("/")
+  tab.type("Tempo", "60")
+  tab.visit(link)
+  tab.type("Tempo", "70")
+  for _ in 0..2 { tab.press("ctrl+z") }
+  expect earlier_duets(tab) == ["Earlier duet 1, at 60 bpm", "Earlier duet 2, at 120 bpm"]
+  if each(false, true) { tab.reload() }
+  tab.type("Tempo", "61")
+  expect earlier_duets(tab) == ["Earlier duet 1, at 120 bpm"]
+}
+
+// The page saved like this before duets had ids, and a tab that's still running it does so now.
+fn store_without_ids(tab: BrowserTab, latest: Int, earlier: [Int]) {
+  codes = json.encode(earlier.map(tempo => older_code("B", tempo)))
+  code = json.encode(older_code("B", latest))
+  tab.store(:unsent, "saves", "\{\"latest\":{code},\"earlier\":{codes},\"inherited\":[]}")
+}
+
+test "saves that have no ids are all there, and each is a duet of its own" {
+  tab = open_tab("/")
+  tab.type("Tempo", "100")
+  store_without_ids(tab, 60, [60, 70])
+  if each(false, true) { tab.reload() }
+  expect tab.value("Tempo") == "60" and earlier_duets(tab) == older_titles
+  tab.type("Tempo", "61")
+  tab.reload()
+  expect tab.value("Tempo") == "61" and earlier_duets(tab) == older_titles
+}
+
+test "two tabs that delete the same entry leave the one that's identical to it" {
+  tabs = [open_tab("/"), open_tab("/")]
+  store_without_ids(tabs[0], 100, [60, 70, 60])
+  for tab in tabs {
+    tab.reload()
+    choose(tab, "Delete earlier duet 3")
+  }
+
+  for tab in tabs { tab.press_in("Delete", "enter") }
+  expect earlier_duets(tabs[0]) == older_titles
 }

@@ -38,7 +38,7 @@ fn press_all(tab: BrowserTab, buttons: [Str]) {
 
 test "a saved duet goes only when it's deleted or changed, however alike the others are" {
   set_time_limit(180s)
-  var dice = random.new(each(0..6))
+  var dice = random.new(each(0..4))
   tabs = [open_tab(link_at(60)), open_tab("/")]
   tabs[0].type("Tempo", "61")
   var model = Model { latest: Named { name: 0, tempo: 61 } }

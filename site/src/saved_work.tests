@@ -4,7 +4,7 @@ import json
 import random
 import test_tabs { BrowserTab, open_tab }
 import ./music/grooves { Groove }
-import ./saves { Saves }
+import ./saves { Stored }
 
 with test_tabs
 
@@ -39,7 +39,9 @@ fn random_moves(seed: Int, count: Int) -> List<(Int, Move)> {
   moves
 }
 
-fn stored(tab: BrowserTab) -> Saves { json.decode<Saves>(tab.stored(:unsent, "saves") else "\{}") }
+fn stored(tab: BrowserTab) -> Stored {
+  json.decode<Stored>(tab.stored(:unsent, "saves") else "\{}")
+}
 
 fn expect_nothing_lost_through(moves: [(Int, Move)]) {
   tabs = [open_tab("/"), open_tab("/")]
@@ -59,7 +61,7 @@ fn expect_nothing_lost_through(moves: [(Int, Move)]) {
         // It's this test that writes over the saved duet here, and not the page.
         before = stored(tab)
         latest.retain((_, code) => code != before.latest)
-        missed = Saves { ..before, latest: "{groove.notation}.{90 + turn}.0.5.0" }
+        missed = Stored { ..before, latest: "{groove.notation}.{90 + turn}.0.5.0" }
         tab.store(:unsent, "saves", json.encode(missed), is_heard: false)
       }
     }

@@ -1,7 +1,7 @@
 // The duet that's being worked on, and the changes that the player can make to it.
 import extra/undo
 import widgets/toasts
-import ./keeping
+import ./keeping { Kept }
 import ./music/duet { Conflict, Duet }
 import ./music/figures { find_open_spaces }
 import ./music/grooves { Groove }
@@ -14,6 +14,7 @@ import ./music/repeating { Hitch }
 import ./music/reply { Reply, count_knocks }
 import ./music/tempo { Tempo }
 import ./messages
+import ./saves { Save }
 
 type Dial = talkativeness | syncopation | tempo
 
@@ -23,10 +24,11 @@ fn first_piece() -> Piece {
 }
 
 // `arrival` goes up whenever a piece comes from a link or another tab. So Undo and Redo can tell a
-// step between two versions of a piece from a step to a different piece.
-type Version { piece: Piece, arrival: Int = 0 }
+// step between two versions of a piece from a step to a different piece. `save` says which of the
+// saved duets it is, if any.
+type Version { piece: Piece, save: Save?, arrival: Int = 0 }
 
-var version = Version { piece: keeping.saved else first_piece() }
+var version = Version { piece: keeping.saved?.piece else first_piece(), save: keeping.saved?.save }
 
 // The pins that have just made the page refuse an edit.
 pub var in_the_way: List<Reply> = []
@@ -47,22 +49,39 @@ pub live pinned_knock_count = count_knocks(@current.pins())
 pub live labels = Labels.of(@current)
 pub live open_spaces = find_open_spaces(@current.pattern)
 
-// Opens what a link holds, or else what another tab has saved. It isn't saved until it's changed.
-task follow_outside_changes {
-  restart on keeping.has_link, keeping.linked, keeping.saved
+// A link that's identical to a saved duet as it's opened counts as that duet. Any other isn't saved
+// until it's changed.
+task follow_the_link {
+  run while keeping.has_link
+  restart on keeping.linked
 
-  if keeping.has_link and keeping.linked is none {
+  linked = keeping.linked else {
     messages.show("That link is damaged, so its duet couldn't be opened.", kind: :error)
     keeping.drop_link()
     return
   }
 
-  found = if keeping.has_link { keeping.linked } else { keeping.saved }
-  if found is some(outside) and outside != @piece {
-    @history.record(@version)
-    @version = Version { piece: outside, arrival: @version.arrival + 1 }
-    end_gestures()
-  }
+  if linked != @piece or @version.save is none { open(linked, keeping.identical_to(linked)) }
+}
+
+task follow_other_tabs {
+  run while not keeping.has_link
+  restart on keeping.saved
+
+  if keeping.saved is some(latest) { open(latest.piece, latest.save) }
+}
+
+// Its link alone wouldn't say which duet it is, if another is identical.
+pub fn open_earlier(entry: Kept) {
+  open(entry.piece, entry.save)
+  keeping.go_to_link(entry.piece)
+}
+
+fn open(outside: Piece, save: Save?) {
+  if outside == @piece and save == @version.save { return }
+  @history.record(@version)
+  @version = Version { piece: outside, save, arrival: @version.arrival + 1 }
+  end_gestures()
 }
 
 // Writes the sound on a step, or rubs it out if it's already there.
@@ -195,7 +214,8 @@ fn commit(take next: Piece, dial: Dial?) {
 }
 
 fn settle(before: Version) {
-  keeping.save(@piece, if before.arrival == @version.arrival { copy before.piece } else { none })
+  from = if before.arrival == @version.arrival { copy before.save } else { copy @version.save }
+  @version.save = keeping.save(@piece, from)
   end_gestures()
 }
 

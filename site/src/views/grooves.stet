@@ -2,17 +2,16 @@
 import icons { Icon }
 import widgets/dialog
 import widgets/menus
-import ../keeping { Earlier }
+import ../keeping { Kept }
 import ../music/grooves { Groove }
 import ../music/hits { strokes_of }
 import ../music/pattern { Pattern, place_of }
-import ../music/piece { Piece }
 import ../session
 import ./miniature { Miniature }
 
 pub view Grooves() {
   // Another tab may renumber the list before the answer comes, so this holds the entry itself.
-  var asking_about: Earlier? = none
+  var asking_about: Kept? = none
 
   <menus.Menu>
     view label() { "Grooves" <Icon name={icons.chevron_down}/> }
@@ -23,7 +22,7 @@ pub view Grooves() {
     }
     if not keeping.earlier.is_empty() { <hr/> }
     for i, entry in keeping.earlier {
-      <EarlierDuet number={i + 1} piece={entry.piece} on.delete={@asking_about = entry}/>
+      <EarlierDuet number={i + 1} entry={entry} on.delete={@asking_about = entry}/>
     }
   </menus.Menu>
   if @asking_about is some(entry) {
@@ -31,11 +30,13 @@ pub view Grooves() {
   }
 }
 
-view EarlierDuet(number: Int, piece: Piece, on.delete) {
+view EarlierDuet(number: Int, entry: Kept, on.delete) {
+  piece = entry.piece
+
   <div class="earlier">
     <menus.MenuItem
       aria-description={in_words(piece.duet.pattern)}
-      on.click={keeping.go_to_link(piece)}
+      on.click={session.open_earlier(entry)}
     >
       <span class="entry">
         "Earlier duet {number}, at {piece.tempo} bpm"
@@ -48,7 +49,7 @@ view EarlierDuet(number: Int, piece: Piece, on.delete) {
   </div>
 }
 
-view AskToDelete(entry: Earlier, on.close) {
+view AskToDelete(entry: Kept, on.close) {
   <dialog.AlertDialog class="confirm" aria-labelledby="delete-question" on.close={on.close()}>
     <h2 id="delete-question">"Delete this earlier duet, at {entry.piece.tempo} bpm?"</h2>
     <Miniature pattern={entry.piece.duet.pattern}/>
