@@ -1,4 +1,5 @@
 // What a finger does to the page, and what it leaves alone when it scrolls.
+import random
 import test_tabs { BrowserTab, css, open_blank_tab, wait }
 import ./listening { FakeSpeaker }
 import ./practicing { note, set_up, start }
@@ -7,10 +8,10 @@ import ./sound/speaker { Speaker }
 
 with test_tabs, Speaker = FakeSpeaker {}
 
-fn open_on_phone() -> BrowserTab {
+fn open_by_touch(width: Int, height: Int) -> BrowserTab {
   tab = open_blank_tab()
   tab.add_touch_screen()
-  tab.resize(390, 800)
+  tab.resize(width, height)
   tab.visit("/")
   tab.set_frame_rate(4)
   tab
@@ -20,7 +21,10 @@ fn open_on_phone() -> BrowserTab {
 // turn. Says whether the page scrolled.
 fn slide(tab: BrowserTab, target: Str, across: F64, moves: [(F64, F64)]) -> Bool {
   box = tab.bounding_box(target)
-  (x, y) = (box.width * across, box.height / 2.0)
+  slide_from(tab, target, box.width * across, box.height / 2.0, moves)
+}
+
+fn slide_from(tab: BrowserTab, target: Str, x: F64, y: F64, moves: [(F64, F64)]) -> Bool {
   tab.finger_down(target, x, y)
   top = tab.bounding_box(css("main")).y
   for (right, down) in moves { tab.finger_move(target, x + right, y + down) }
@@ -37,7 +41,7 @@ fn settings(tab: BrowserTab) -> List<Int> {
 
 test "a swipe from a dial or from Tempo scrolls the page, and changes nothing" {
   set_time_limit(120s)
-  tab = open_on_phone()
+  tab = open_by_touch(390, 800)
   for (slider, across) in [("Tempo", 0.95), ("Talkativeness", 0.2), ("Syncopation", 0.95)] {
     expect slide(tab, slider, across, straight_up)
     expect settings(tab) == [8, 5, 88] and tenant_part(tab) == first_answer
@@ -47,7 +51,7 @@ test "a swipe from a dial or from Tempo scrolls the page, and changes nothing" {
 
 test "a swipe from Stretch or from Speed leaves the practice and its note" {
   set_time_limit(120s)
-  tab = open_on_phone()
+  tab = open_by_touch(390, 800)
   set_up(tab, 1, 8, speed: 88)
   var player = start(tab, speed: 88)
   player.stop_at(5600)
@@ -60,7 +64,7 @@ test "a swipe from Stretch or from Speed leaves the practice and its note" {
 
 test "a tap or a sideways drag sets a dial or Tempo, and one Undo takes it back" {
   set_time_limit(120s)
-  tab = open_on_phone()
+  tab = open_by_touch(390, 800)
   moves: List<(F64, F64)> = each([], [(-10.0, 0.0)], [(40.0, 3.0), (-20.0, 30.0)])
   for i, slider in ["Talkativeness", "Syncopation", "Tempo"] {
     before = settings(tab)
@@ -69,4 +73,54 @@ test "a tap or a sideways drag sets a dial or Tempo, and one Undo takes it back"
     tab.press("ctrl+z")
     expect settings(tab) == before and tenant_part(tab) == first_answer and tab.is_disabled("Undo")
   }
+}
+
+// Straight, slanting, right on the diagonal, and setting off a little to one side.
+const swipes: List<List<(F64, F64)>> = [
+  [(0.0, -60.0)],
+  [(-30.0, -60.0)],
+  [(-60.0, -60.0)],
+  [(12.0, 0.0), (12.0, -60.0)],
+]
+
+// All that a swipe has to leave alone. Strokes are missed as time goes by, so those are left out.
+fn state_of(tab: BrowserTab) -> List<Text> {
+  ["First beat", "Last beat", "Speed"].map(slider => tab.value(slider)) + [
+    "{settings(tab).map(setting => "{setting}").join(" ")} {player_part(tab)} {tenant_part(tab)}",
+    "{tab.is_disabled("Undo")} {tab.is_disabled("Redo")} {tab.stored(:unsent, "saves") else ""}",
+    "{note(tab)} {tab.count(css(".mark")) - tab.count(css(".mark .missed"))}",
+  ]
+}
+
+type Doing = reading_the_note | tapping_it_in | practicing
+
+test "whatever control a swipe begins on, it changes nothing if the page scrolls" {
+  set_time_limit(240s)
+  doing = each(Doing.all)
+  var dice = random.new(Int(doing))
+  tab = open_by_touch(1024, 1000)
+  set_up(tab, 2, 7, speed: 150)
+  var player = start(tab, speed: 150)
+  player.wait_until(2500)
+  if doing != :practicing { player.stop_at(2500) }
+  if doing == :tapping_it_in { tab.press("r") }
+  wait(3s)
+
+  // One cell and one bracket stand for the rest.
+  controls = css("input, button:not(.cell, .answer, .reply *), #cell-bass-1, .answer.color-1")
+  var scrolls = 0
+  for i in 0..tab.count(controls) {
+    tab.scroll_by(css(".score"), 0.0, -2000.0)
+    wait(500ms)
+    (box, page) = (tab.bounding_boxes(controls)[i], tab.bounding_box(css("main")))
+    x = box.x - page.x + box.width * (0.1 + 0.8 * dice.float())
+    y = box.y - page.y + box.height / 2.0
+    before = state_of(tab)
+    if slide_from(tab, css("main"), x, y, swipes[dice.below(swipes.size)]) {
+      scrolls += 1
+      expect state_of(tab) == before
+    }
+  }
+
+  expect scrolls >= 20
 }
