@@ -55,12 +55,15 @@ test "each slider and toolbar button is whole and wide enough to use, at any wid
 test "a practice stands up to someone who presses everything" {
   set_time_limit(180s)
   tab = open_tab("/")
-
-  // The wide window is too tall to scroll. When a reload leaves the page too short for its old
-  // scroll position, a step's own scrolling is undone in mid-click, though a wheel's isn't.
   (width, height) = each((390, 800), (1280, 2000))
   tab.resize(width, height)
   tab.press("p")
   wait(9s)
-  tab.run_random_steps(30)
+  for _ in 0..30 {
+    tab.run_random_steps(1)
+
+    // When a reload leaves the page too short for its old scroll position, a step's own scrolling
+    // is undone in mid-click, unless the wheel has been turned first, as a person would turn it.
+    tab.scroll_by(css("html"), 0.0, -1.0)
+  }
 }

@@ -3,7 +3,7 @@ import random
 import test_tabs { BrowserTab, css, open_blank_tab, wait }
 import ./listening { FakeSpeaker }
 import ./practicing { note, set_up, start }
-import ./reading { first_answer, player_part, tenant_part }
+import ./reading { first_answer, tenant_part }
 import ./sound/speaker { Speaker }
 
 with test_tabs, Speaker = FakeSpeaker {}
@@ -29,7 +29,6 @@ fn slide_from(tab: BrowserTab, target: Str, x: F64, y: F64, moves: [(F64, F64)])
   top = tab.bounding_box(css("main")).y
   for (right, down) in moves { tab.finger_move(target, x + right, y + down) }
   tab.finger_up()
-  wait(500ms)
   tab.bounding_box(css("main")).y != top
 }
 
@@ -75,18 +74,46 @@ test "a tap or a sideways drag sets a dial or Tempo, and one Undo takes it back"
   }
 }
 
+test "a tap, a sideways drag, the mouse and the keys set Stretch and Speed, even after a swipe" {
+  set_time_limit(120s)
+  tab = open_by_touch(390, 800)
+  set_up(tab, 1, 8, speed: 88)
+  way = each("tap", "drag", "mouse", "keys")
+  for (slider, setting) in [("Last beat", "8"), ("Speed", "88")] {
+    expect slide(tab, slider, 0.2, [(0.0, -60.0)]) and tab.value(slider) == setting
+    match way {
+      "tap" => expect not slide(tab, slider, 0.2, [])
+      "drag" => expect not slide(tab, slider, 0.95, [(-100.0, 0.0), (-170.0, 0.0)])
+      "keys" => tab.press_in(slider, "left")
+      else => {
+        width = tab.bounding_box(slider).width
+        tab.point_at(slider, width - 8.0, 8.0)
+        tab.pointer_down()
+        tab.point_at(slider, width * 0.2, 8.0)
+        tab.pointer_up()
+      }
+    }
+
+    expect (tab.value(slider).to_int() else 999) < (setting.to_int() else 0)
+  }
+
+  expect tab.texts(css(".speed .setting")) == ["{tab.value("Speed")} bpm"]
+  expect tab.texts(css(".stretch .setting")) != ["bar 1, beat 1 to bar 2, beat 4"]
+}
+
 // Straight, slanting, right on the diagonal, and setting off a little to one side.
 const swipes: List<List<(F64, F64)>> = [
   [(0.0, -60.0)],
-  [(-30.0, -60.0)],
-  [(-60.0, -60.0)],
+  [(15.0, -60.0)],
+  [(-25.0, -25.0)],
   [(12.0, 0.0), (12.0, -60.0)],
 ]
 
-// All that a swipe has to leave alone. Strokes are missed as time goes by, so those are left out.
+// All that a swipe has to leave alone. The saves have the duet. Strokes are missed as time goes by,
+// so those are left out.
 fn state_of(tab: BrowserTab) -> List<Text> {
   ["First beat", "Last beat", "Speed"].map(slider => tab.value(slider)) + [
-    "{settings(tab).map(setting => "{setting}").join(" ")} {player_part(tab)} {tenant_part(tab)}",
+    settings(tab).map(setting => "{setting}").join(" "),
     "{tab.is_disabled("Undo")} {tab.is_disabled("Redo")} {tab.stored(:unsent, "saves") else ""}",
     "{note(tab)} {tab.count(css(".mark")) - tab.count(css(".mark .missed"))}",
   ]
@@ -106,13 +133,16 @@ test "whatever control a swipe begins on, it changes nothing if the page scrolls
   if doing == :tapping_it_in { tab.press("r") }
   wait(3s)
 
-  // One cell and one bracket stand for the rest.
-  controls = css("input, button:not(.cell, .answer, .reply *), #cell-bass-1, .answer.color-1")
+  // One cell stands for the rest of the score and the cards.
+  controls = css("input, button:not(.cell, .answer, .reply *), #cell-bass-1")
   var scrolls = 0
   for i in 0..tab.count(controls) {
     tab.scroll_by(css(".score"), 0.0, -2000.0)
-    wait(500ms)
-    (box, page) = (tab.bounding_boxes(controls)[i], tab.bounding_box(css("main")))
+
+    // A pad's tap can change the part, which takes away the note and its button.
+    boxes = tab.bounding_boxes(controls)
+    box = boxes.get(i) else break
+    page = tab.bounding_box(css("main"))
     x = box.x - page.x + box.width * (0.1 + 0.8 * dice.float())
     y = box.y - page.y + box.height / 2.0
     before = state_of(tab)

@@ -18,7 +18,7 @@
 .face svg { display: block; width: 100%; }
 .face:has(:focus-visible) { outline: 2px solid var(--lamp); outline-offset: 3px; }
 
-.face input {
+.face :global(input) {
   position: absolute;
   inset: 0;
   width: 100%;
@@ -29,7 +29,7 @@
 }
 
 /* On an iPhone a slider moves only by its thumb, so that's as tall as the needle. */
-.face input::-webkit-slider-thumb { appearance: none; width: 2rem; height: 6rem; margin-top: -3rem; }
+.face :global(input)::-webkit-slider-thumb { appearance: none; width: 2rem; height: 6rem; margin-top: -3rem; }
 
 .plate { fill: #f3e2bf; stroke: #a9772f; stroke-width: 5; stroke-linejoin: round; }
 .face:hover .plate { fill: #fff2d6; }

@@ -3,6 +3,7 @@ import icons { Icon }
 import ../music/composer { Shortfall, shortfall }
 import ../music/mood { Syncopation, Talkativeness, max_syncopation, max_talkativeness }
 import ../session
+import ./slider { Slider }
 
 pub view Dials() {
   live mood = session.current.mood
@@ -96,14 +97,13 @@ view Dial(
         />
         <circle class="hub" r="8"/>
       </svg>
-      <input
-        type="range"
+      <Slider
         aria-label={title}
         aria-valuetext={reading}
         min="0"
         max={most}
-        value={setting}
-        on.input={on.turn(value)}
+        setting={setting}
+        on.set={on.turn(value)}
       />
     </div>
     <div class="ends" aria-hidden="true"><span>{low}</span><span>{high}</span></div>

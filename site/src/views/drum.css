@@ -25,6 +25,9 @@
   touch-action: manipulation;
 }
 
+/* A tap is written or judged as the finger lands, so it mustn't go on to scroll the page. */
+.pad.heeded { touch-action: none; }
+
 .pad.slap { top: 13.5%; height: 15%; }
 .pad.bass { top: 28.5%; height: 24%; }
 .pad:hover { background: rgb(255 244 214 / 0.25); }
@@ -58,7 +61,6 @@ kbd { border: 1px solid; background: none; color: inherit; font-size: 0.7em; fon
     height: auto;
     background: linear-gradient(135deg, #f3d29c, #d49c58);
     font-size: 1.15rem;
-    touch-action: none;
   }
 
   :global(.practicing) .drum .pad:active { background: #fff0d0; }

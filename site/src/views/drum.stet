@@ -2,6 +2,7 @@
 import ../echoes { is_hitting }
 import ../music/hits { Drummer, Hit }
 import ../music/pattern { Sound }
+import ../practice
 import ../transport
 import ./cabinet { Cabinet }
 import ./sound_hole { SoundHole }
@@ -32,6 +33,7 @@ pub view Drum() {
 view Pad(sound: Sound, title: Str, letter: Str) {
   <button
     class="plain pad {sound.name}"
+    class.heeded={transport.is_recording or practice.is_running}
     on.pointerdown={if event.button == 0 { transport.strike(sound) }}
     on.click={if event.click_count == 0 { transport.strike(sound) }}
   >

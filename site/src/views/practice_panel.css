@@ -3,7 +3,7 @@
 .choices { flex-wrap: wrap; gap: 0.4rem 1.5rem; }
 
 .slider { font-weight: 400; font-variant-numeric: tabular-nums; white-space: nowrap; }
-.slider > :global(:nth-child(2)) { flex: 1; width: 5rem; }
+.speed :global(input), .stretch :global([role="group"]) { flex: 1; width: 5rem; }
 .setting { color: var(--lamp); }
 .stretch { flex: 3 1 26rem; }
 .stretch .setting { width: 12.5rem; }
@@ -47,6 +47,6 @@ p { margin: 0; }
 @media (width < 640px) {
   .choices { column-gap: 0.8rem; }
   .stretch { flex-wrap: wrap; justify-content: space-between; row-gap: 0; }
-  .stretch > :global(:nth-child(2)) { flex-basis: 100%; order: 1; }
+  .stretch :global([role="group"]) { flex-basis: 100%; order: 1; }
   .stretch .setting { width: auto; }
 }

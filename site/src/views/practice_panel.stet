@@ -7,6 +7,7 @@ import ../music/stretch { Stretch, beat_count }
 import ../music/tempo { fastest, slowest }
 import ../practice
 import ../transport
+import ./slider { Gripped, Slider, grip }
 import ./verdicts { Tally }
 
 pub view PracticePanel() {
@@ -36,13 +37,12 @@ pub view PracticePanel() {
       <StretchSlider/>
       <label class="slider speed">
         <span>"Speed"</span>
-        <input
-          type="range"
+        <Slider
           aria-label="Speed"
           min={slowest}
           max={fastest}
-          value={practice.speed}
-          on.input={practice.choose_speed(value)}
+          setting={practice.speed}
+          on.set={practice.choose_speed(value)}
         />
         <span class="setting">"{practice.speed} bpm"</span>
       </label>
@@ -120,23 +120,34 @@ view StretchSlider() {
   // The slider needs a var of its own, and counts the beats from 1.
   var beats = Range { low: 1, high: beat_count }
 
+  live held = grip<Stretch>(on.set: practice.choose_stretch(value))
+
   task follow_the_stretch {
     restart on practice.stretch
 
+    show_the_stretch()
+  }
+
+  fn show_the_stretch() {
     @beats = Range { low: practice.stretch.first + 1, high: practice.stretch.last + 1 }
   }
 
   <div class="slider stretch">
     <span>"Stretch"</span>
-    <range_slider.Slider
-      aria-label="Stretch"
-      low_label="First beat"
-      high_label="Last beat"
-      min={1}
-      max={beat_count}
-      value={edit @beats}
-      on.input={practice.choose_stretch(Stretch { first: @beats.low - 1, last: @beats.high - 1 })}
-    />
+    <Gripped held={@held}>
+      <range_slider.Slider
+        aria-label="Stretch"
+        low_label="First beat"
+        high_label="Last beat"
+        min={1}
+        max={beat_count}
+        value={edit @beats}
+        on.input={
+          @held.offer(Stretch { first: @beats.low - 1, last: @beats.high - 1 })
+          show_the_stretch()
+        }
+      />
+    </Gripped>
     <output class="setting">{practice.stretch.name()}</output>
   </div>
 }

@@ -12,7 +12,7 @@
 .practice[aria-expanded="true"] { box-shadow: inset 0 0 0 2px var(--lamp); color: var(--lamp); }
 
 .tempo { gap: 0.5rem; font-variant-numeric: tabular-nums; white-space: nowrap; }
-.tempo input { width: 5.5rem; }
+.tempo :global(input) { width: 5.5rem; }
 .tempo span { width: 3.6rem; }
 
 .hearing [aria-pressed="false"] { color: var(--muted-foreground); }
@@ -26,7 +26,7 @@
   .group:first-child { flex-basis: 100%; }
   .play, .record, .practice { flex: 1 1 0; min-width: 0; padding-inline: 0.3rem; }
   .tempo { flex: 1 0 9rem; gap: 0.3rem; }
-  .tempo input { flex: 1; width: 3.5rem; }
+  .tempo :global(input) { flex: 1; width: 3.5rem; }
   .hearing { gap: 0.2rem; }
   .tools { flex-basis: 100%; gap: 0.2rem 0.75rem; }
   .pattern-tools, .page-tools { flex-grow: 1; justify-content: space-around; }

@@ -8,6 +8,7 @@ import ../sound/wav { wav_of }
 import ../transport
 import ./grooves { Grooves }
 import ./help { Help }
+import ./slider { Slider }
 
 pub view Toolbar() {
   <div class="toolbar">
@@ -20,13 +21,12 @@ pub view Toolbar() {
       <PracticeButton/>
     </div>
     <label class="tempo">
-      <input
-        type="range"
+      <Slider
         aria-label="Tempo"
         min={slowest}
         max={fastest}
-        value={session.tempo}
-        on.input={session.set_tempo(value)}
+        setting={session.tempo}
+        on.set={session.set_tempo(value)}
       />
       <span>"{session.tempo} bpm"</span>
     </label>
