@@ -103,3 +103,10 @@ def record(steps, timer_lateness=0, latency=0):
         samples = array.array("f", visit(plan, link=DUET))
 
     return samples[: len(samples) // 2], samples[len(samples) // 2 :]
+
+
+def account(steps, link, latency=0):
+    """Takes the steps on the page, and returns its notes' times, its pattern and its count of knocks."""
+    plan = dict(steps=steps, seconds=1, rate=RATE, timer_lateness=0, latency=latency, wants_account=True)
+    with visits("listen.js") as visit:
+        return json.loads(visit(plan, link=link))

@@ -1,5 +1,5 @@
 // driver.py loads this ahead of the built page. It takes a script's steps, and sends back the
-// samples that reached the audio output.
+// samples that reached the audio output, or else an account of what was played and written.
 //
 // Chromium renders the page's own Web Audio graph, but offline. The two clocks are simulated, so
 // that a busy machine gives the same samples as an idle one.
@@ -11,8 +11,12 @@
 
   let now = 0;
   let timerCount = 0;
+
+  // While the page is handling a stroke by hand, this is how long ago it was struck.
+  let strikeAge = null;
   const timers = new Map();
   performance.now = () => now;
+  Object.defineProperty(Event.prototype, "timeStamp", { get: () => now - (strikeAge ?? 0) });
   window.clearTimeout = (id) => timers.delete(id);
   window.setTimeout = (run, delay = 0) => {
     timers.set(++timerCount, { run, due: now + Math.max(delay, 1) + plan.timer_lateness });
@@ -42,10 +46,15 @@
     }
   };
 
+  // The millisecond on the audio clock of each note that wasn't struck by hand.
+  const notes = [];
+
   // Offline, a note could start in the past.
   const start = AudioBufferSourceNode.prototype.start;
   AudioBufferSourceNode.prototype.start = function (time = 0, ...rest) {
-    start.call(this, Math.max(time, context.currentTime), ...rest);
+    const seconds = Math.max(time, context.currentTime);
+    if (strikeAge === null) notes.push(1000 * seconds);
+    start.call(this, seconds, ...rest);
   };
 
   function moveTo(time) {
@@ -74,6 +83,23 @@
     // Time passes with no timer running, as it does on a busy page.
     stall(milliseconds) {
       moveTo(now + milliseconds);
+    },
+
+    // A busy page hears of a key or a pad some time after it was struck.
+    strike([symbol, way, age]) {
+      strikeAge = age;
+      const pad = document.querySelector(symbol === "b" ? ".pad.bass" : ".pad.slap");
+      const key = symbol === "b" ? "f" : "j";
+      if (way === "key") pad.dispatchEvent(new KeyboardEvent("keydown", { key, bubbles: true }));
+      if (way === "finger") pad.dispatchEvent(new PointerEvent("pointerdown", { bubbles: true }));
+      if (way === "enter") pad.click();
+      strikeAge = null;
+    },
+
+    slide([name, setting]) {
+      const slider = document.querySelector(`input[aria-label="${name}"]`);
+      slider.value = setting;
+      slider.dispatchEvent(new Event("input", { bubbles: true }));
     },
 
     // A phone does this when a call comes in.
@@ -112,6 +138,13 @@
     },
   };
 
+  function account() {
+    const isOn = (lane, step) => document.querySelector(`#cell-${lane}-${step}`).ariaPressed === "true";
+    const symbolOn = (_, step) => (isOn("bass", step) ? "b" : isOn("slap", step) ? "s" : "-");
+    const pattern = Array.from({ length: 32 }, symbolOn).join("");
+    return JSON.stringify({ notes, pattern, knocks: document.querySelectorAll(".knock").length });
+  }
+
   async function perform() {
     while (!document.querySelector("button")) await settle();
     for (const [step, argument] of plan.steps) {
@@ -120,6 +153,7 @@
       await steps[step](argument);
     }
 
+    if (plan.wants_account) return account();
     if (!context) return new Blob([]);
     const output = await context.startRendering();
     return new Blob([output.getChannelData(0), output.getChannelData(1)]);
