@@ -50,7 +50,7 @@ class Handler(http.server.SimpleHTTPRequestHandler):
         pass
 
 
-def start_chromium(address, profile):
+def chromium_command(profile):
     names = [os.getenv("CHROME"), os.getenv("CHROME_PATH"), "chromium", "chromium-browser", "google-chrome"]
     program = next((name for name in names if name and shutil.which(name)), None)
     assert program, "this test needs Chromium on the PATH"
@@ -58,7 +58,11 @@ def start_chromium(address, profile):
     if os.getenv("STET_NO_BROWSER_SANDBOX") == "1":
         flags.append("--no-sandbox")
 
-    return subprocess.Popen([program, *flags, address], stderr=subprocess.DEVNULL, start_new_session=True)
+    return [program, *flags]
+
+
+def start_chromium(address, profile):
+    return subprocess.Popen([*chromium_command(profile), address], stderr=subprocess.DEVNULL, start_new_session=True)
 
 
 @contextlib.contextmanager

@@ -11,12 +11,9 @@
 
   let now = 0;
   let timerCount = 0;
-
-  // While the page is handling a stroke by hand, this is how long ago it was struck.
-  let strikeAge = null;
   const timers = new Map();
   performance.now = () => now;
-  Object.defineProperty(Event.prototype, "timeStamp", { get: () => now - (strikeAge ?? 0) });
+  Object.defineProperty(Event.prototype, "timeStamp", { get: () => now });
   window.clearTimeout = (id) => timers.delete(id);
   window.setTimeout = (run, delay = 0) => {
     timers.set(++timerCount, { run, due: now + Math.max(delay, 1) + plan.timer_lateness });
@@ -48,12 +45,13 @@
 
   // The millisecond on the audio clock of each note that wasn't struck by hand.
   const notes = [];
+  let isStriking = false;
 
   // Offline, a note could start in the past.
   const start = AudioBufferSourceNode.prototype.start;
   AudioBufferSourceNode.prototype.start = function (time = 0, ...rest) {
     const seconds = Math.max(time, context.currentTime);
-    if (strikeAge === null) notes.push(1000 * seconds);
+    if (!isStriking) notes.push(1000 * seconds);
     start.call(this, seconds, ...rest);
   };
 
@@ -87,13 +85,18 @@
 
     // A busy page hears of a key or a pad some time after it was struck.
     strike([symbol, way, age]) {
-      strikeAge = age;
       const pad = document.querySelector(symbol === "b" ? ".pad.bass" : ".pad.slap");
-      const key = symbol === "b" ? "f" : "j";
-      if (way === "key") pad.dispatchEvent(new KeyboardEvent("keydown", { key, bubbles: true }));
-      if (way === "finger") pad.dispatchEvent(new PointerEvent("pointerdown", { bubbles: true }));
-      if (way === "enter") pad.click();
-      strikeAge = null;
+      const key = new KeyboardEvent("keydown", { key: symbol === "b" ? "f" : "j", bubbles: true });
+      const [target, event] = {
+        key: [document.body, key],
+        key_in_a_control: [pad, key],
+        finger: [pad, new PointerEvent("pointerdown", { bubbles: true })],
+        enter: [pad, new MouseEvent("click", { bubbles: true })],
+      }[way];
+
+      isStriking = true;
+      target.dispatchEvent(Object.defineProperty(event, "timeStamp", { value: now - age }));
+      isStriking = false;
     },
 
     slide([name, setting]) {

@@ -11,6 +11,8 @@ STEP = 15_000 / 88
 # The first step leaves the page this many milliseconds after the press.
 LEAD = 90
 
+WAYS = ["key", "key_in_a_control", "finger", "enter"]
+
 
 def steps_through(end, stalls, strikes=()):
     """Passes the time from a press until `end`. A stall is its start and end, and they're in order.
@@ -104,7 +106,7 @@ class AnyStalls(Case):
                 tempo, latency = dice.randint(50, 150), dice.choice([0, 200])
                 step, pattern = 15_000 / tempo, "".join(dice.choices("bs--", k=32))
                 strikes = [
-                    (LEAD + latency + (16 + i + dice.uniform(-0.48, 0.48)) * step, symbol, dice.choice(["key", "finger", "enter"]))
+                    (LEAD + latency + (16 + i + dice.uniform(-0.48, 0.48)) * step, symbol, dice.choice(WAYS))
                     for i, symbol in enumerate(pattern) if symbol != "-"
                 ]
 

@@ -1,4 +1,5 @@
 // The page's keyboard shortcuts.
+import browser
 import widgets/shortcuts { Command }
 import ./session
 import ./transport
@@ -18,6 +19,22 @@ pub const commands: List<Command<Shortcut>> = [
 
 var listener = shortcuts.Listener()
 
+// A key that's pressed with nothing focused reaches the page as a copy, which is made while the
+// browser's own event is under way, and is stamped only then.
+var original: KeyboardEvent? = none
+
+task catch_originals {
+  window.on_keydown(event => if not is_original_under_way() { @original = event }, capture: true)
+  await sleep(forever)
+}
+
+fn is_original_under_way() -> Bool { @original is some(event) and event.event_phase != 0 }
+
+fn time_pressed(key: KeyEvent) -> F64 {
+  (some(first), some(heard)) = (@original, browser.event_of(key.handle)) else return key.time_stamp
+  key.time_stamp - (heard.time_stamp - first.time_stamp)
+}
+
 pub fn press(key: KeyEvent) {
   if belongs_to_a_control(key) { return }
   shortcut = @listener.press(key, commands) else return
@@ -25,8 +42,8 @@ pub fn press(key: KeyEvent) {
 
   match shortcut {
     :play => transport.toggle_playing()
-    :bass => transport.strike(:bass)
-    :slap => transport.strike(:slap)
+    :bass => transport.strike(:bass, time_pressed(key))
+    :slap => transport.strike(:slap, time_pressed(key))
     :record => transport.toggle_recording()
     :practice => transport.toggle_practicing()
     :ask_again => session.ask_again()

@@ -2,8 +2,9 @@
 import ./echoes
 import ./music/hits { Drummer, Hit, knocks_in, strokes_in, strokes_of }
 import ./music/pattern { Sound, Step, step_count, steps_per_bar, steps_per_beat }
+import ./music/pulse { Pulse }
 import ./music/reply { Reply }
-import ./music/tempo { step_length, steps_in }
+import ./music/tempo { step_length }
 import ./practice
 import ./session
 import ./sound/speaker { Speaker, page_time }
@@ -12,14 +13,11 @@ import ./sound/synth { Note, note_for }
 // Each step goes to the speaker this early, so that a late timer doesn't make it late.
 const lookahead = 90ms
 
-// In practice the beat never slips, so a step that a stall has made later than this is left out.
+// The beat never slips, so a step that a stall has passed is left out. Practice allows this much,
+// since it may have to hold a round's first step back.
 const most_lateness = 30ms
 
 pub type Mode = stopped | looping | practicing | comparing(Reply)
-
-// A step that has gone to the speaker. `position` counts from the top, and is negative in a
-// count-in.
-type Sent { position: Int, heard_at: Duration }
 
 pub var mode = Mode.stopped
 pub var playhead: Step? = none
@@ -27,7 +25,8 @@ pub var muted = Set<Drummer>()
 pub var has_click = false
 pub var is_recording = false
 
-var last_sent = Sent { position: 0, heard_at: 0s }
+// The loop's beat, which is at the step that last went to the speaker.
+var pulse = Pulse(0, 0, session.tempo)
 
 // The position of the latest tap. One that's early mustn't be played again an instant later.
 var last_tapped: Int? = none
@@ -36,7 +35,7 @@ var last_tapped: Int? = none
 var last_click: Duration? = none
 
 pub live is_looping = @mode == :looping
-pub live is_counting_in = @is_recording and @last_sent.position < 0
+pub live is_counting_in = @is_recording and @pulse.position < 0
 
 pub fn toggle_playing() {
   switch_to(if @is_looping { :stopped } else { :looping })
@@ -65,13 +64,14 @@ pub fn toggle_muted(drummer: Drummer) {
 pub fn toggle_click() { @has_click = not @has_click }
 
 // Plays the drum now, by hand. In practice that's judged, and while recording, it writes the stroke
-// on the nearest step.
-pub fn strike(sound: Sound) {
+// on the nearest step. That goes by the event's `time_stamp`, since a busy page hears of it late.
+pub fn strike(sound: Sound, time_stamp: F64) {
   practice.tap(sound)
   play_now(Hit { drummer: :player, step: @playhead else 0, sound, is_accented: true })
   if not @is_recording { return }
 
-  position = @last_sent.position + steps_in(page_time() - @last_sent.heard_at, session.tempo)
+  struck = Duration.from_float_seconds(time_stamp / 1000.0) else panic("it's a time on this page")
+  position = @pulse.nearest((struck - Speaker.latency()).micros())
   if position < 0 { return }
   step = position % step_count
   session.tap_in(step, sound)
@@ -121,15 +121,18 @@ action perform(wanted: Mode) {
 }
 
 fn play_round_and_round() {
-  var due = page_time() + lookahead
-  var position = if @is_recording { -steps_per_bar } else { 0 }
+  first = if @is_recording { -steps_per_bar } else { 0 }
+  @pulse = Pulse(first, (page_time() + lookahead).micros(), session.tempo)
   loop {
+    (position, due) = (@pulse.position, @pulse.due() * 1us)
     step = position.floor_mod(step_count)
     is_clicking = @has_click or @is_recording or position < 0
     if is_clicking and step % steps_per_beat == 0 { Speaker.play(click_on(step), due) }
-    @last_sent = Sent { position, heard_at: due + Speaker.latency() }
-    due = await play_step(step, audible_hits(position), due)
-    position += 1
+    send_step(step, audible_hits(position), due)
+
+    @pulse.set_tempo(session.tempo)
+    await sleep(@pulse.next_due() * 1us - lookahead - page_time())
+    @pulse.advance(page_time().micros())
   }
 }
 
@@ -214,13 +217,13 @@ fn click_on(step: Step) -> Note {
   Note { voice: :click, volume: if step % steps_per_bar == 0 { 0.2 } else { 0.1 } }
 }
 
-// Plays those of the hits that fall on this step, and returns when it's time to send the next
-// step, with the time that it's due. After a stall it carries on, and doesn't rush to catch up.
+// Plays those of the hits that fall on this step, unless a stall has passed it. Returns when it's
+// time to send the next step, with the time that it's due.
 fn play_step(step: Step, hits: [Hit], due: Duration) -> Duration {
-  send_step(step, hits, due)
+  if due >= page_time() { send_step(step, hits, due) }
   next = due + step_length(session.tempo)
   await sleep(next - lookahead - page_time())
-  max(next, page_time())
+  next
 }
 
 fn send_step(step: Step, hits: [Hit], due: Duration) {

@@ -34,8 +34,8 @@ view Pad(sound: Sound, title: Str, letter: Str) {
   <button
     class="plain pad {sound.name}"
     class.heeded={transport.is_recording or practice.is_running}
-    on.pointerdown={if event.button == 0 { transport.strike(sound) }}
-    on.click={if event.click_count == 0 { transport.strike(sound) }}
+    on.pointerdown={if event.button == 0 { transport.strike(sound, event.time_stamp) }}
+    on.click={if event.click_count == 0 { transport.strike(sound, event.time_stamp) }}
   >
     {title}
     <kbd aria-hidden="true">{letter}</kbd>
