@@ -1,5 +1,5 @@
 // Sets up a practice on the page, and plays along with it.
-import test_tabs { BrowserTab, css, open_tab, wait }
+import test_tabs { BrowserTab, css, open_blank_tab, open_tab, wait }
 import ./listening { heard }
 
 // The beats count from 1 to 8.
@@ -20,6 +20,15 @@ pub fn open_practice(first: Int, last: Int, speed: Int = 60, part: Str = "My par
   tab = open_tab("/")
   tab.set_frame_rate(4)
   set_up(tab, first, last, speed: speed, part: part)
+  tab
+}
+
+pub fn open_by_touch(width: Int, height: Int) -> BrowserTab {
+  tab = open_blank_tab()
+  tab.add_touch_screen()
+  tab.resize(width, height)
+  tab.visit("/")
+  tab.set_frame_rate(4)
   tab
 }
 

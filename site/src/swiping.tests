@@ -1,21 +1,12 @@
 // What a finger does to the page, and what it leaves alone when it scrolls.
 import random
-import test_tabs { BrowserTab, css, open_blank_tab, wait }
+import test_tabs { BrowserTab, css, wait }
 import ./listening { FakeSpeaker }
-import ./practicing { note, set_up, start }
+import ./practicing { note, open_by_touch, set_up, start }
 import ./reading { first_answer, tenant_part }
 import ./sound/speaker { Speaker }
 
 with test_tabs, Speaker = FakeSpeaker {}
-
-fn open_by_touch(width: Int, height: Int) -> BrowserTab {
-  tab = open_blank_tab()
-  tab.add_touch_screen()
-  tab.resize(width, height)
-  tab.visit("/")
-  tab.set_frame_rate(4)
-  tab
-}
 
 // Puts a finger this share of the way across the target, and slides it by each of the moves in
 // turn. Says whether the page scrolled.

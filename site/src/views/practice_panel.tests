@@ -1,6 +1,6 @@
 import test_tabs { BoundingBox, BrowserTab, css, open_tab, wait }
 import ../listening { FakeSpeaker }
-import ../practicing { counted_in, set_up, tally }
+import ../practicing { counted_in, open_by_touch, set_up, tally }
 import ../sound/speaker { Speaker }
 
 // Chromium's own speaker has a delay, which would put a tap on the first step in the count-in.
@@ -83,5 +83,40 @@ test "practice's controls are whole and apart, at any width" {
       ".start",
     ]
     expect_in_view(tab, controls, F64(width), 2000.0)
+  }
+}
+
+const parts: List<(Text, Text)> = [
+  ("My part", ".player-part .cell"), ("Tenant's part", ".tenant-part .cell"),
+]
+
+fn expect_practice_in_view(tab: BrowserTab, cells: Str, width: Int, height: Int) {
+  expect_in_view(tab, [".pad", ".progress"], F64(width), F64(height))
+  controls = tab.bounding_boxes(css(".pad, .progress"))
+  for selector in [cells, ".marks"] {
+    expect tab.bounding_boxes(css(selector)).filter(box => {
+      inside = BoundingBox { ..box, y: box.y + 0.5, height: box.height - 1.0 }
+      inside.y < 0.0
+        or inside.y + inside.height > F64(height)
+        or controls.any(it => it.overlaps(inside))
+    }) == []
+  }
+
+  expect not tab.overflows_horizontally(css("html"))
+}
+
+test "a tablet shows both pads, either part and the tally at once, sideways and then upright" {
+  set_time_limit(180s)
+  (width, height) = each((1024, 768), (1133, 744), (1180, 740), (1280, 800), (960, 600))
+  tab = open_by_touch(width, height)
+  tab.tap("Practice")
+  for (part, cells) in parts {
+    tab.resize(width, height)
+    for button in [part[..], "Start practice"] { tab.tap(button) }
+    expect_practice_in_view(tab, cells, width, height)
+    tab.resize(height, width)
+    wait(500ms)
+    expect_practice_in_view(tab, cells, height, width)
+    tab.tap("Stop practice")
   }
 }
