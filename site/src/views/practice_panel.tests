@@ -120,3 +120,25 @@ test "a tablet shows both pads, either part and the tally at once, sideways and 
     tab.tap("Stop practice")
   }
 }
+
+test "any touch screen shows both pads, either part and a round's tally at once, either way up" {
+  set_time_limit(240s)
+  (part, cells) = each(parts)
+  tab = open_by_touch(390, 800)
+  set_up(tab, 1, 8, speed: 150, part: part)
+  tab.tap("Start practice")
+  wait(5200ms)
+  expect tally(tab).starts_with("Round 1:")
+
+  // These are on each side of every size where the layout changes.
+  for short in [320, 375, 499, 500, 600, 639, 640, 700, 819, 820, 1024] {
+    for long in [568, 659, 660, 819, 820, 1024, 1920] {
+      if long <= short { continue }
+      for (width, height) in [(long, short), (short, long)] {
+        tab.resize(width, height)
+        wait(10ms)
+        expect_practice_in_view(tab, cells, width, height)
+      }
+    }
+  }
+}
