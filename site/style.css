@@ -41,8 +41,8 @@ h2, h3 { font-family: var(--font-heading); }
   margin-inline: auto;
 }
 
-/* While a practice is under way on a small screen, the pads and the tally are docked at the foot. */
-@media (width < 820px), (height < 500px) {
+/* During a practice on a small screen or a touch screen, the pads and the tally are docked at the foot. */
+@media (width < 820px), (height < 500px), (any-pointer: coarse) {
   main.practicing {
     --pads-height: min(7rem, 18dvh);
     --dock-height: calc(var(--pads-height) + 5.5rem);

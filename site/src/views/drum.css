@@ -39,7 +39,7 @@ kbd { border: 1px solid; background: none; color: inherit; font-size: 0.7em; fon
   kbd { display: none; }
 }
 
-@media (width < 820px), (height < 500px) {
+@media (width < 820px), (height < 500px), (any-pointer: coarse) {
   :global(main.practicing) .drum {
     position: fixed;
     inset: auto 0 0;

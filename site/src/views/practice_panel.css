@@ -32,7 +32,9 @@ p { margin: 0; }
 
 @media (width < 820px), (height < 500px) {
   .news { font-size: 0.82rem; line-height: 1.3; }
+}
 
+@media (width < 820px), (height < 500px), (any-pointer: coarse) {
   :global(.practicing) .progress {
     position: fixed;
     inset: auto 0 var(--pads-height);

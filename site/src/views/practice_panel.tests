@@ -132,7 +132,7 @@ test "any touch screen shows both pads, either part and a round's tally at once,
 
   // These are on each side of every size where the layout changes.
   for short in [320, 375, 499, 500, 600, 639, 640, 700, 819, 820, 1024] {
-    for long in [568, 659, 660, 819, 820, 1024, 1920] {
+    for long in [568, 639, 640, 819, 820, 1024, 1920] {
       if long <= short { continue }
       for (width, height) in [(long, short), (short, long)] {
         tab.resize(width, height)

@@ -83,7 +83,11 @@
   .bar :global(.lane-title) { padding-left: 0.25rem; font-size: 0.65rem; }
 }
 
-/* A smaller phone that's held sideways hasn't the height to practice one bar above the other. */
-@media (width < 820px) and (height < 500px) and (orientation: landscape) {
+/* A short screen hasn't the height to practice with both parts of one bar above the other. */
+@media (width < 820px) and (height < 640px) and (orientation: landscape) {
   :global(.practicing) .score { grid-template-columns: repeat(2, minmax(0, 1fr)); }
+}
+
+@media (width < 820px) and (height < 640px) and (orientation: portrait) {
+  :global(.practicing) .bar > :global(:is(.player-part, .tenant-part):not(:has(+ .marks))) { display: none; }
 }
