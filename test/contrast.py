@@ -64,20 +64,51 @@ def inks(tab, selector):
     return [sum(contrast(*pair) >= 3 for pair in zip(*pictures)) for pictures in zip(shown, hidden)]
 
 
+def set_colors(tab, theme):
+    """With no theme, the page has its usual colors."""
+    media = {"forced-colors": "active", "prefers-color-scheme": theme} if theme else {}
+    tab.call("Emulation.setEmulatedMedia", features=[dict(name=name, value=value) for name, value in media.items()])
+
+
 @contextlib.contextmanager
-def open_in_high_contrast(theme):
-    media = {"forced-colors": "active", "prefers-color-scheme": theme, "prefers-reduced-motion": "reduce"}
+def open_score(theme):
     with open_tab() as tab:
         tab.call("Emulation.setDeviceMetricsOverride", width=1280, height=1200, deviceScaleFactor=1, mobile=False)
-        tab.call("Emulation.setEmulatedMedia", features=[dict(name=name, value=value) for name, value in media.items()])
+        set_colors(tab, theme)
         tab.visit()
+        tab.evaluate("document.styleSheets[0].insertRule('* { transition: none !important; animation: none !important }', document.styleSheets[0].cssRules.length)")
         yield tab
 
 
+def freeze_a_practice(tab):
+    """Practices without tapping, and leaves a still copy of the score with old marks and new."""
+    for button in ["Practice", "Tenant's part", "Start practice"]:
+        tab.click(button)
+
+    tab.wait_for(".score:has(.mark.old) .mark:not(.old)")
+    tab.evaluate("{ const score = document.querySelector('.score'); score.after(score.cloneNode(true)); score.remove() }")
+    tab.click("Stop practice")
+    tab.wait_for(".review")
+
+
+# Gives a selector for one of each kind of small thing in the score.
+KINDS = """{
+  const kinds = new Map();
+  for (const it of document.querySelectorAll(".score [class]")) {
+    const { width, height } = it.getBoundingClientRect();
+    const kind = `${it.getAttribute("class")} ${it.closest("[aria-pressed]")?.ariaPressed}`;
+    if (width * height > 20 && width * height < 20000 && !kinds.has(kind)) kinds.set(it.dataset.kind = kind);
+  }
+  [...kinds.keys()].map((kind) => `[data-kind="${kind}"]`);
+}"""
+
+
 class HighContrast(unittest.TestCase):
+    maxDiff = None
+
     def test_the_lanes_show_each_knock_and_its_accent_and_the_stripes(self):
         for theme in ["light", "dark"]:
-            with self.subTest(theme), open_in_high_contrast(theme) as tab:
+            with self.subTest(theme), open_score(theme) as tab:
                 soft, accented = inks(tab, ".knock:not(.accented)"), inks(tab, ".knock.accented")
                 self.assertEqual((len(soft), len(accented)), (5, 3))
                 self.assertGreater(min(soft), 80)
@@ -86,6 +117,18 @@ class HighContrast(unittest.TestCase):
                 stripes = inks(tab, ".barred")
                 self.assertEqual(len(stripes), 10)  # Five steps, in both lanes.
                 self.assertGreater(min(stripes), 80)
+
+    def test_whatever_the_score_shows_in_its_usual_colors_it_shows_in_forced_ones(self):
+        with open_score(None) as tab:
+            freeze_a_practice(tab)
+            shown = [kind for kind in tab.evaluate(KINDS) if inks(tab, kind)[0] >= 20]
+            self.assertGreater(len(shown), 20)
+            for theme in ["light", "dark"]:
+                with self.subTest(theme):
+                    set_colors(tab, theme)
+                    self.assertEqual([kind for kind in shown if inks(tab, kind)[0] < 20], [])
+                    self.assertGreater(min(inks(tab, ".playhead")), 600)
+                    self.assertGreater(min(inks(tab, ".mark")), 30)
 
 
 if __name__ == "__main__":
