@@ -43,10 +43,17 @@ def contrast(one, other):
     return max(brightness(one), brightness(other)) / min(brightness(one), brightness(other))
 
 
+def boxes_of(tab, selector):
+    return tab.evaluate(f"[...document.querySelectorAll({json.dumps(selector)})].map((it) => it.getBoundingClientRect().toJSON())")
+
+
+def middles(tab, selector):
+    return sorted(round(box["x"] + box["width"] / 2) for box in boxes_of(tab, selector))
+
+
 def inks(tab, selector):
     """For each match, counts the pixels that stand out by 3 to 1 from what's there without it."""
-    boxes = tab.evaluate(f"""[...document.querySelectorAll({json.dumps(selector)})]
-        .map((it) => it.getBoundingClientRect().toJSON())""")
+    boxes = boxes_of(tab, selector)
 
     def pictures():
         for box in boxes:
@@ -123,6 +130,7 @@ class HighContrast(unittest.TestCase):
             freeze_a_practice(tab)
             shown = [kind for kind in tab.evaluate(KINDS) if inks(tab, kind)[0] >= 20]
             self.assertGreater(len(shown), 20)
+            self.assertEqual(middles(tab, ".mark .missed"), middles(tab, ".knock"))
             for theme in ["light", "dark"]:
                 with self.subTest(theme):
                     set_colors(tab, theme)

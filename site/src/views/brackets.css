@@ -100,3 +100,7 @@
   .signposts { grid-area: 2 / 1; z-index: 1; display: grid; place-content: center end; justify-items: end; }
   :global(.second) .signposts { justify-content: start; justify-items: start; }
 }
+
+@media (forced-colors: active) {
+  .ribbon { stroke: CanvasText; stroke-opacity: 1; }
+}

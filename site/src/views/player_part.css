@@ -79,3 +79,8 @@
   flex: 1;
   border-top: 1px dashed;
 }
+
+@media (forced-colors: active) {
+  .count.now { forced-color-adjust: none; background: Highlight; color: HighlightText; }
+  .cell[aria-pressed="true"] :is(.note, .accent-mark) { color: HighlightText; }
+}

@@ -91,3 +91,7 @@
 @media (width < 820px) and (height < 640px) and (orientation: portrait) {
   :global(.practicing) .bar > :global(:is(.player-part, .tenant-part):not(:has(+ .marks))) { display: none; }
 }
+
+@media (forced-colors: active) {
+  .playhead { border: 3px solid Highlight; background: none; }
+}

@@ -7,3 +7,11 @@
 }
 
 .knock { color: var(--figure); }
+
+/* Forced colors would drop these backgrounds. A ring marks an accent, since a theme may have few colors. */
+@media (forced-colors: active) {
+  .barred, .knock { forced-color-adjust: none; }
+  .barred { background: repeating-linear-gradient(135deg, CanvasText 0 1.5px, transparent 1.5px 7px); }
+  .knock { color: CanvasText; }
+  .knock.accented { color: Highlight; outline: 2px solid CanvasText; outline-offset: 1px; }
+}

@@ -15,3 +15,7 @@
 .round-tally b { color: var(--cream); }
 .total { display: flex; align-items: center; gap: 0.2rem; white-space: nowrap; }
 .total.zero { color: var(--muted-foreground); }
+
+@media (forced-colors: active) {
+  .mark.old { opacity: 0.7; }
+}
