@@ -1,4 +1,4 @@
-import test_tabs { BrowserTab, css, open_blank_tab, open_tab, role }
+import test_tabs { BrowserTab, css, open_blank_tab, open_tab, role, wait }
 import ./reading {
   earlier_duets, first_answer, first_pattern, is_still_pinned, player_part, reply_b, tenant_part,
 }
@@ -110,6 +110,26 @@ test "an earlier duet that's changed trades places with the saved one" {
   expect earlier_duets(tab) == ["Earlier duet 1, at 70 bpm", "Earlier duet 2, at 80 bpm"]
 }
 
+test "a duet whose entry was deleted is saved as a new one, and keeps the one that it displaces" {
+  set_time_limit(120s)
+  tab = open_tab("/")
+  tab.type("Tempo", "60")
+  tab.visit("/#B-s-----------------------------.120.4.9.0.0_3_5_8_0")
+  tab.type("Tempo", "70")
+  choose(tab, "Earlier duet 1, at 60 bpm")
+  choose(tab, "Delete earlier duet 1")
+  tab.press_in("Delete", "enter")
+  expect earlier_duets(tab) == []
+
+  wait(10s)
+  expect tab.count(css(".toast")) == 0
+  tab.type("Tempo", "61")
+  expect tab.has_text(css(".toast"), "Your earlier duet is kept under Grooves.")
+  tab.reload()
+  expect player_part(tab) == first_pattern and tab.value("Tempo") == "61"
+  expect earlier_duets(tab) == ["Earlier duet 1, at 70 bpm"]
+}
+
 test "the player's own duet is still kept if the storage was full at first" {
   tab = open_tab("/")
   tab.type("Tempo", "60")
@@ -130,6 +150,23 @@ test "a save that can't be read is kept, for a version of the page that can" {
   tab.type("Tempo", "60")
   expect json.decode<Stored>(tab.stored(:unsent, "saves") else "").earlier == ["nonsense"]
   expect earlier_duets(tab) == []
+}
+
+test "deleting an entry changes nothing else in the saves, even one that can't be read" {
+  at_60 = `"S-------------------------------.60.0.5.0",`
+  written = `{"latest":"B-s-----------------------------.70.0.5.0","earlier":["nonsense",`
+    + at_60
+    + `"b-------------------------------.80.0.5.0"],"inherited":[],`
+    + `"latest_id":3,"earlier_ids":[0,1,2],"next_id":4}`
+  tab = open_tab("/")
+  tab.store(:unsent, "saves", written)
+  tab.reload()
+  expect tab.value("Tempo") == "70"
+  expect earlier_duets(tab) == ["Earlier duet 1, at 60 bpm", "Earlier duet 2, at 80 bpm"]
+
+  choose(tab, "Delete earlier duet 1")
+  tab.press_in("Delete", "enter")
+  expect tab.stored(:unsent, "saves") == written.replace(at_60, "").replace("[0,1,2]", "[0,2]")
 }
 
 test "a copied link opens its duet when it's whole, and is refused wherever it's cut" {

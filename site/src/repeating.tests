@@ -142,6 +142,22 @@ test "a pin that it would break has to be let go first, and one Undo brings that
   expect (parts(tab), pinned(tab)) == before
 }
 
+test "going ahead unpins just the replies in the way, and still says what was dropped" {
+  tab = open_with("p0_4_4_8_0.p28_31_13_16_28.p0_4_24_28_0")
+  before = (parts(tab), pinned(tab))
+  tab.click(repeat)
+  expect (parts(tab), pinned(tab)) == before and before.1.size == 3
+  expect tab.texts(css(".answer.in-the-way")) == ["C shifted", "A quoted"]
+  expect tab.name_of(css(".first .answer:not(.in-the-way)")) == "Pin A quoted, on bar 1, beat 2"
+  expect tab.has_text(css(".toast"), "That would take away a figure that a pinned reply borrows.")
+
+  tab.click("Unpin 2 replies and go ahead")
+  expect parts(tab) == (mine_twice, answer_twice) and pinned(tab) == ["Tenant, from bar 1, beat 2"]
+  expect tab.has_text(css(".toast"), "The tenant dropped what it had borrowed from your old bar 2.")
+  tab.press_in("Undo", "enter")
+  expect (parts(tab), pinned(tab)) == before
+}
+
 test "a message says when a rule has got in the way" {
   (replies, answer, message) = each(
     ("0_4_4_8_0.28_31_13_16_28", answer_twice, "borrowed from your old bar 2"),

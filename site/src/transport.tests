@@ -1,4 +1,4 @@
-import test_tabs { BrowserTab, css, open_tab, wait }
+import test_tabs { BrowserTab, css, in_row, open_tab, wait }
 import ./listening { FakeSpeaker, heard }
 import ./reading { first_pattern, is_still_pinned, player_part, reply_b, tenant_part }
 
@@ -52,6 +52,15 @@ test "an edit is heard while it plays" {
   expect heard() == ["bass! 0", "slap 200", "slap 300", "bass 500"]
 }
 
+test "a new tempo begins with the next step to be sent, and doesn't move that step" {
+  tab = open_tab("/#{"b".repeat(32)}.50.0.5.0")
+  tab.click("Play")
+  wait(750ms)
+  tab.type("Tempo", "100")
+  wait(650ms)
+  expect heard() == [0, 300, 600, 900, 1050, 1200, 1350].map(time => "bass {time}")
+}
+
 test "the player's part can be swapped for a click, to practice it" {
   tab = open_at_150()
   tab.click("Hear You")
@@ -69,6 +78,23 @@ test "a muted part comes back in where the loop has got to" {
   tab.click("Hear Tenant")
   wait(200ms)
   expect heard() == ["bass! 0", "slap 200", "slap 300", "high_knock 600"]
+}
+
+test "You, Tenant and Click change neither the downloaded loop nor Hear both" {
+  set_time_limit(120s)
+  tab = open_at_150()
+  tab.click("Download the loop")
+  for button in ["Hear You", "Hear Tenant", "Hear Click", "Download the loop"] { tab.click(button) }
+  loops = tab.downloads()
+  expect loops.size == 2 and loops[0] == loops[1]
+
+  tab.click("Play")
+  before = heard().size
+  tab.click(in_row("A quoted", "Hear both"))
+  wait(5s)
+  expect heard(skipping: before)
+    == ["bass! 0", "slap 200", "slap 300", "low_knock! 400", "high_knock 600", "high_knock 700"]
+  expect tab.texts(css(".toolbar button"))[0] == "Play"
 }
 
 test "the playhead waits for slow headphones" with Speaker = FakeSpeaker { delay: 200ms } {
@@ -126,6 +152,27 @@ test "nothing is written after the recording or the loop has been stopped" {
   wait(500ms)
   tab.press("f")
   expect player_part(tab) == "-".repeat(32)
+}
+
+test "tapping in can begin and end while the loop plays, with no count-in" {
+  tab = open_tab("/#{"-".repeat(32)}.60.0.5.0")
+  tab.click("Play")
+  for (pause, key) in [(340ms, "f"), (260ms, "r")] {
+    wait(pause)
+    tab.press(key)
+  }
+
+  expect tab.is_visible("Tap now")
+  for (pause, key) in [(530ms, "j"), (1370ms, "r"), (340ms, "f")] {
+    wait(pause)
+    tab.press(key)
+  }
+
+  wait(1660ms)
+  expect player_part(tab) == "----s" + "-".repeat(27) and tab.is_visible("Stop")
+
+  // The times count from the first F, which is on step 1. So the clicks are on beats 2 and 3.
+  expect heard() == ["bass! 0", "click 750", "slap! 790", "click 1750", "bass! 2500"]
 }
 
 // Step 0 is heard 90 ms and 16 steps after this returns.

@@ -142,3 +142,40 @@ test "any touch screen shows both pads, either part and a round's tally at once,
     }
   }
 }
+
+// How the page is arranged, in a player's words.
+fn arrangement(tab: BrowserTab, height: Int) -> List<Text> {
+  (drum, bars) = (tab.bounding_box(css(".drum")), tab.bounding_boxes(css(".bar")))
+  is_docked = drum.x == 0.0 and (drum.y + drum.height).round() == F64(height)
+  [
+    ("docked pads", is_docked),
+    ("drum", tab.is_visible(css(".drum > svg"))),
+    ("ribbons", tab.is_visible(css(".first .ribbons"))),
+    ("my part", tab.is_visible(css(".first .player-part"))),
+    ("tenant's part", tab.is_visible(css(".first .tenant-part"))),
+    ("side by side", bars[0].y == bars[1].y),
+  ]
+    .filter(((_, is_so)) => is_so)
+    .map(((words, _)) => "{words}")
+}
+
+test "each kind of screen has its own layout for practice, until Stop" {
+  set_time_limit(180s)
+  (is_touch, width, height, practicing) = each(
+    (false, 1280, 800, "drum, ribbons, my part, tenant's part, side by side"),
+    (true, 1280, 800, "docked pads, ribbons, my part, tenant's part, side by side"),
+    (true, 390, 800, "docked pads, my part, tenant's part"),
+    (true, 667, 375, "docked pads, my part, tenant's part, side by side"),
+    (true, 360, 600, "docked pads, tenant's part"),
+  )
+
+  tab = if is_touch { open_by_touch(width, height) } else { open_tab("/") }
+  tab.resize(width, height)
+  before = arrangement(tab, height)
+  expect before[..4] == ["drum", "ribbons", "my part", "tenant's part"]
+  set_up(tab, 1, 8, part: "Tenant's part")
+  tab.press_in("Start practice", "enter")
+  expect arrangement(tab, height).join(", ") == practicing
+  tab.press_in("Stop practice", "enter")
+  expect arrangement(tab, height) == before
+}

@@ -28,6 +28,21 @@ test "Hear both plays the figure and then the answer, keeps their places in the 
   expect tab.count(css(".playhead")) == 0
 }
 
+test "Hear both follows a new tempo, though not in the middle of its pause" {
+  (time, expected) = each(
+    (50ms, ["slap! 0", "slap 400", "high_knock! 1300", "high_knock 1900"]),
+    (350ms, ["slap! 0", "slap 200", "high_knock! 500", "high_knock 1100"]),
+  )
+
+  tab = open_tab("/")
+  tab.type("Tempo", "150")
+  tab.click(in_row("C shifted", "Hear both"))
+  wait(time)
+  tab.type("Tempo", "50")
+  wait(5s)
+  expect heard().join(", ") == expected.join(", ")
+}
+
 test "Hear both stops if its reply goes" {
   tab = open_tab("/")
   tab.click(in_row("C shifted", "Hear both"))
