@@ -72,7 +72,7 @@ fn start_over(beats_a_minute: Tempo) {
 pub fn begin(beats_a_minute: Tempo) {
   @results = []
   start = page_time() + pause
-  @drill = if @has_strokes { Drill(@sounds, beats_a_minute, start.micros()) } else { none }
+  @drill = if @has_strokes { Drill(@sounds, beats_a_minute, start) } else { none }
 }
 
 pub fn end() {
@@ -89,21 +89,21 @@ task keep_time {
   restart on @drill?.origin
 
   while @drill?.next_deadline() is some(deadline) {
-    await sleep(deadline * 1us - heard_time())
+    await sleep(deadline - heard_time())
     catch_up()
   }
 }
 
 fn catch_up() {
   if not @is_running { return }
-  (now, tempo, before) = (heard_time().micros(), @goal, @speed)
+  (now, tempo, before) = (heard_time(), @goal, @speed)
   if edit @drill is some(drill) { drill.advance(now, tempo) }
   if @speed != before { @chosen_speed = @speed }
 }
 
 // Whether a faster count-in may yet begin at this time, in place of the next round.
 pub fn may_count_in_at(time: Duration) -> Bool {
-  @drill is some(drill) and drill.round_end() == time.micros() and drill.is_on_course(@goal)
+  @drill is some(drill) and drill.may_count_in_at(time, @goal)
 }
 
 // When the sound that's reaching the ear now left the page.

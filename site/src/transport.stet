@@ -4,7 +4,6 @@ import ./music/hits { Drummer, Hit, knocks_in, strokes_in, strokes_of }
 import ./music/pattern { Sound, Step, step_count, steps_per_bar, steps_per_beat }
 import ./music/pulse { Pulse }
 import ./music/reply { Reply }
-import ./music/tempo { step_length }
 import ./practice
 import ./session
 import ./sound/speaker { Speaker, page_time }
@@ -13,9 +12,8 @@ import ./sound/synth { Note, note_for }
 // Each step goes to the speaker this early, so that a late timer doesn't make it late.
 const lookahead = 90ms
 
-// The beat never slips, so a step that a stall has passed is left out. Practice allows this much,
-// since it may have to hold a round's first step back.
-const most_lateness = 30ms
+// Practice may have to hold a round's first step back, so its steps may be this late.
+const practice_grace = 30ms
 
 pub type Mode = stopped | looping | practicing | comparing(Reply)
 
@@ -26,7 +24,7 @@ pub var has_click = false
 pub var is_recording = false
 
 // The loop's beat, which is at the step that last went to the speaker.
-var pulse = Pulse(0, 0, session.tempo)
+var pulse = Pulse(0, 0s, session.tempo)
 
 // The position of the latest tap. One that's early mustn't be played again an instant later.
 var last_tapped: Int? = none
@@ -71,7 +69,7 @@ pub fn strike(sound: Sound, time_stamp: F64) {
   if not @is_recording { return }
 
   struck = Duration.from_float_seconds(time_stamp / 1000.0) else panic("it's a time on this page")
-  position = @pulse.nearest((struck - Speaker.latency()).micros())
+  position = @pulse.nearest(struck - Speaker.latency())
   if position < 0 { return }
   step = position % step_count
   session.tap_in(step, sound)
@@ -121,18 +119,17 @@ action perform(wanted: Mode) {
 }
 
 fn play_round_and_round() {
-  first = if @is_recording { -steps_per_bar } else { 0 }
-  @pulse = Pulse(first, (page_time() + lookahead).micros(), session.tempo)
+  @pulse = starting_now(if @is_recording { -steps_per_bar } else { 0 })
   loop {
-    (position, due) = (@pulse.position, @pulse.due() * 1us)
+    (position, due) = (@pulse.position, @pulse.due())
     step = position.floor_mod(step_count)
     is_clicking = @has_click or @is_recording or position < 0
     if is_clicking and step % steps_per_beat == 0 { Speaker.play(click_on(step), due) }
     send_step(step, audible_hits(position), due)
 
     @pulse.set_tempo(session.tempo)
-    await sleep(@pulse.next_due() * 1us - lookahead - page_time())
-    @pulse.advance(page_time().micros())
+    await time_to_send(@pulse.next_due())
+    @pulse.advance(page_time())
   }
 }
 
@@ -146,23 +143,22 @@ fn play_practice() {
 }
 
 fn play_rounds() {
-  origin = (practice.drill?.origin else return) * 1us
-  length = step_length(practice.speed)
-  var position = -steps_per_bar
+  (origin, first) = practice.drill.map(drill => (drill.origin, drill.pulse())) else return
+  var beat = first
   loop {
-    due = origin + length * position
-    await sleep(due - lookahead - page_time())
+    due = beat.due()
+    await time_to_send(due)
 
     // A round isn't known to be clean until it has been heard to its end, which is too late to send
     // what follows. So this sends the count-in's first click, and holds the next round back.
     if practice.may_count_in_at(due) {
       click_once(0, due)
       await until not practice.may_count_in_at(due)
-      if practice.drill?.origin != origin.micros() { return }
+      if practice.drill?.origin != origin { return }
     }
 
-    if page_time() - due <= most_lateness { send_practice_step(position, due) }
-    position = max(position + 1, (page_time() - origin).micros().floor_div(length.micros()))
+    if not beat.is_past(page_time() - practice_grace) { send_practice_step(beat.position, due) }
+    beat.catch_up(page_time())
   }
 }
 
@@ -184,22 +180,22 @@ fn click_once(step: Step, due: Duration) {
 }
 
 fn play_call_and_answer(reply: Reply) {
-  var due = page_time() + lookahead
+  var beat = starting_now(reply.source.start)
   for step in reply.source.start..reply.source.end() {
     if has_gone(reply) { return }
-    due = await play_step(step, strokes_of(session.current.pattern), due)
+    await play_step(edit beat, step, strokes_of(session.current.pattern))
   }
 
   // The pause brings the answer in on its own part of the beat, so that a shift can be heard.
-  pause = (reply.answer.start - reply.source.end()).floor_mod(steps_per_beat)
-  due += step_length(session.tempo) * pause
+  beat.set_tempo(session.tempo)
+  beat.count_off((reply.answer.start - reply.source.end()).floor_mod(steps_per_beat))
+  await time_to_send(beat.due())
   for step in reply.answer.start..reply.answer.end() {
-    await sleep(due - lookahead - page_time())
     if has_gone(reply) { return }
-    due = await play_step(step, knocks_in(reply), due)
+    await play_step(edit beat, step, knocks_in(reply))
   }
 
-  await sleep(due + Speaker.latency() - page_time())
+  await sleep(beat.due() + Speaker.latency() - page_time())
 }
 
 fn has_gone(reply: Reply) -> Bool {
@@ -217,14 +213,17 @@ fn click_on(step: Step) -> Note {
   Note { voice: :click, volume: if step % steps_per_bar == 0 { 0.2 } else { 0.1 } }
 }
 
-// Plays those of the hits that fall on this step, unless a stall has passed it. Returns when it's
-// time to send the next step, with the time that it's due.
-fn play_step(step: Step, hits: [Hit], due: Duration) -> Duration {
-  if due >= page_time() { send_step(step, hits, due) }
-  next = due + step_length(session.tempo)
-  await sleep(next - lookahead - page_time())
-  next
+// Plays those of the hits that fall on this step, and returns when it's time to send the next.
+fn play_step(edit beat: Pulse, step: Step, hits: [Hit]) {
+  if not beat.is_past(page_time()) { send_step(step, hits, beat.due()) }
+  beat.set_tempo(session.tempo)
+  beat.count_off(1)
+  await time_to_send(beat.due())
 }
+
+fn starting_now(position: Int) -> Pulse { Pulse(position, page_time() + lookahead, session.tempo) }
+
+fn time_to_send(due: Duration) { await sleep(due - lookahead - page_time()) }
 
 fn send_step(step: Step, hits: [Hit], due: Duration) {
   on_step = hits.filter(hit => hit.step == step)

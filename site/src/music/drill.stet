@@ -1,6 +1,8 @@
-// A practice that's under way: its count-ins, its rounds and its speed. Times are in microseconds,
-// on whichever clock the steps are heard by.
+// A practice that's under way: its count-ins, its rounds and its speed. Times are on whichever
+// clock the steps are heard by. As with a Pulse, callers deal in Durations and the sums are in
+// microseconds.
 import ./pattern { Sound, steps_per_bar }
+import ./pulse { Pulse }
 import ./round { Round, leeway }
 import ./tempo { Tempo, step_length }
 
@@ -9,10 +11,10 @@ const speed_gain = 4
 // `origin` is when the latest count-in ends, and `now` is the latest time that it's been told of.
 pub type Drill {
   pub readonly speed: Tempo,
-  pub readonly origin: Int,
+  pub readonly origin: Duration,
   pub readonly round: Round,
-  pub readonly round_start: Int,
-  pub readonly now: Int,
+  round_start: Int,
+  now: Int,
   pub readonly finished: List<Round> = [],
 }
   claim @now < @round_start + @round.length()
@@ -20,23 +22,34 @@ pub type Drill {
   claim every done in @finished { done.sounds() == @round.sounds() }
 
 // `sounds` has one for each step of the stretch. The count-in begins at `start`.
-pub fn Drill.new(sounds: [Sound], speed: Tempo, start: Int) -> Drill {
+pub fn Drill.new(sounds: [Sound], speed: Tempo, start: Duration) -> Drill {
+  require sounds.size > 0
+
+  counting_in(sounds, speed, start.micros())
+}
+
+fn counting_in(sounds: [Sound], speed: Tempo, start: Int) -> Drill {
   require sounds.size > 0
 
   round = Round(sounds, step_length(speed).micros())
-  origin = start + steps_per_bar * round.step
-  Drill { speed, origin, round, round_start: origin, now: start }
+  round_start = start + steps_per_bar * round.step
+  Drill { speed, origin: round_start * 1us, round, round_start, now: start }
 }
 
-pub fn Drill.round_end(self) -> Int { @round_start + @round.length() }
+// The beat, from the first step of the latest count-in.
+pub fn Drill.pulse(self) -> Pulse {
+  Pulse(-steps_per_bar, @origin - step_length(@speed) * steps_per_bar, @speed)
+}
+
+fn Drill.round_end(self) -> Int { @round_start + @round.length() }
 
 // How far into the round it is, which is negative in a count-in.
 pub fn Drill.elapsed(self) -> Int { @now - @round_start }
 
 // The next time that waiting can matter: when it's too late for this step to be right, or it ends.
-pub fn Drill.next_deadline(self) -> Int {
+pub fn Drill.next_deadline(self) -> Duration {
   past = @elapsed().floor_mod(@round.step)
-  @now - past + if past <= leeway { leeway + 1 } else { @round.step }
+  (@now - past + if past <= leeway { leeway + 1 } else { @round.step }) * 1us
 }
 
 spec fn Drill.taps_held(self) -> Int { @finished.sum(done => done.taps()) + @round.taps_held() }
@@ -50,7 +63,7 @@ pub fn Drill.tap(edit self, sound: Sound) {
 }
 
 // Finishes each round that's over by this time. `goal` is the tempo to work up to, if there is one.
-pub fn Drill.advance(edit self, time: Int, goal: Tempo?) {
+pub fn Drill.advance(edit self, time: Duration, goal: Tempo?) {
   // A finished round is never changed, and the speed never falls or passes the goal.
   claim @finished.size >= old @finished.size and @finished[..old @finished.size] == old @finished
   claim @speed == old @speed or (goal is some(tempo) and old @speed < @speed <= tempo)
@@ -59,7 +72,7 @@ pub fn Drill.advance(edit self, time: Int, goal: Tempo?) {
   claim @taps_held() == old @taps_held()
     or (@speed > old @speed and @taps_held() == old @taps_held() - 1)
 
-  while time >= @round_end() {
+  while time.micros() >= @round_end() {
     invariant @speed >= old @speed
     invariant @taps_held() == old @taps_held()
       or (@speed > old @speed and @taps_held() == old @taps_held() - 1 and @round.ahead is none)
@@ -67,7 +80,7 @@ pub fn Drill.advance(edit self, time: Int, goal: Tempo?) {
     @finish_round(goal)
   }
 
-  @now = max(@now, time)
+  @now = max(@now, time.micros())
 }
 
 fn Drill.finish_round(edit self, goal: Tempo?) {
@@ -92,7 +105,7 @@ fn Drill.finish_round(edit self, goal: Tempo?) {
     @round = @round.following()
     @round_start = end
   } else {
-    self = Drill { ..Drill(@round.sounds(), speed, end), finished: @finished }
+    self = Drill { ..counting_in(@round.sounds(), speed, end), finished: @finished }
   }
 }
 
@@ -106,8 +119,13 @@ fn Drill.follows_a_clean_round(self) -> Bool {
   @finished.last() is some(last) and last.step == @round.step and last.is_clean()
 }
 
+// Whether a faster count-in may yet begin at this time, in place of the next round.
+pub fn Drill.may_count_in_at(self, time: Duration, goal: Tempo?) -> Bool {
+  @round_end() == time.micros() and @is_on_course(goal)
+}
+
 // Whether a count-in will follow this round, if the rest of it is played right.
-pub fn Drill.is_on_course(self, goal: Tempo?) -> Bool {
+fn Drill.is_on_course(self, goal: Tempo?) -> Bool {
   @speed_if_clean(goal) > @speed and every i, slot in @round.slots {
     is_awaited = slot.tap is none and @elapsed() <= i * @round.step + leeway
     slot.faults() == 0 or (is_awaited and slot.extras == 0)

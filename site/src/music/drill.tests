@@ -3,15 +3,15 @@ import ./round { Slot, Tap }
 
 // The first round begins at 0.
 fn drill_of(sounds: [Sound], speed: Tempo) -> Drill {
-  Drill(sounds, speed, -16 * step_length(speed).micros())
+  Drill(sounds, speed, step_length(speed) * -16)
 }
 
 // Plays a round of one bass, and gives the speed that comes after it.
 fn play(edit drill: Drill, goal: Tempo?, has_extra: Bool = false) -> Int {
-  drill.advance(drill.round_start, goal)
+  drill.advance(drill.round_start * 1us, goal)
   drill.tap(:bass)
   if has_extra { drill.tap(:slap) }
-  drill.advance(drill.round_end(), goal)
+  drill.advance(drill.round_end() * 1us, goal)
   drill.speed
 }
 
@@ -26,19 +26,19 @@ test "it carries on with no goal, or at or above it" {
   goal: Tempo? = each(none, 60, 50)
   var drill = drill_of(sounds_of("b---"), 60)
   for _ in 0..3 { expect play(edit drill, goal) == 60 }
-  expect drill.origin == 0 and drill.round_start == 3_000_000
+  expect drill.origin == 0s and drill.round_start == 3_000_000
 }
 
 test "a count-in takes the next round's place, and a tap for that round spoils nothing" {
   var drill = drill_of(sounds_of("b---"), 60)
   _ = play(edit drill, 64)
-  for time in [1_000_000, 1_980_000, 2_020_000] {
+  for time in [1s, 1980ms, 2020ms] {
     drill.advance(time, 64)
     drill.tap(:bass)
   }
 
   expect drill.finished.map(round => round.is_clean()) == [true, true]
-  expect drill.origin == 2_000_000 + 3_750_000
+  expect drill.origin == 2s + 3750ms
   expect drill.round == Round(sounds_of("b---"), 234_375)
 }
 
@@ -46,15 +46,15 @@ test "a round is on course until a stroke can no longer be right" {
   var drill = drill_of(sounds_of("b---"), 60)
   expect not drill.is_on_course(88)
   _ = play(edit drill, 88)
-  drill.advance(1_050_000, 88)
+  drill.advance(1050ms, 88)
   expect drill.is_on_course(88) and not drill.is_on_course(60)
-  drill.advance(1_050_001, 88)
+  drill.advance(1_050_001us, 88)
   expect not drill.is_on_course(88)
 }
 
 test "a clock that slips back doesn't put a tap in a finished round" {
   var drill = drill_of(sounds_of("b--s"), 60)
-  for time in [1_000_000, 990_000] { drill.advance(time, none) }
+  for time in [1s, 990ms] { drill.advance(time, none) }
   drill.tap(:bass)
   expect drill.finished.size == 1 and drill.round.count(:right) == 1
 }
@@ -96,12 +96,12 @@ test "the finished rounds are judged as a plain model judges them" (
     time = max(drill.now, quarters * step / 4 + if is_nudged { 1 } else { 0 })
     sound: Sound = if is_bass { :bass } else { :slap }
     taps.push((time, sound))
-    drill.advance(time, none)
+    drill.advance(time * 1us, none)
     drill.tap(sound)
   }
 
   rounds = max(quarters, 0) / 16 + 1
-  drill.advance(rounds * 4 * step, none)
+  drill.advance(rounds * 4 * step * 1us, none)
   expect drill.finished.flat_map(round => copy round.slots)
     == judged_plainly(beat, step, rounds, taps)
 }
