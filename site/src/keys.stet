@@ -1,6 +1,7 @@
 // The page's keyboard shortcuts.
 import browser
 import widgets/shortcuts { Command }
+import ./playback/by_hand
 import ./session
 import ./transport
 
@@ -42,8 +43,8 @@ pub fn press(key: KeyEvent) {
 
   match shortcut {
     :play => transport.toggle_playing()
-    :bass => transport.strike(:bass, time_pressed(key))
-    :slap => transport.strike(:slap, time_pressed(key))
+    :bass => by_hand.strike(:bass, time_pressed(key))
+    :slap => by_hand.strike(:slap, time_pressed(key))
     :record => transport.toggle_recording()
     :practice => transport.toggle_practicing()
     :ask_again => session.ask_again()

@@ -8,7 +8,7 @@ import ./music/round { Round }
 import ./music/stretch { Stretch }
 import ./music/tempo { Tempo }
 import ./session
-import ./sound/speaker { Speaker, page_time }
+import ./sound/speaker { as_heard, page_time }
 
 // A count-in waits this long to begin, so that dragging a slider doesn't set off a rattle of
 // clicks.
@@ -76,12 +76,12 @@ pub fn begin(beats_a_minute: Tempo) {
 }
 
 pub fn end() {
-  catch_up()
+  catch_up(heard_now())
   if @drill.take() is some(stopped) { @results = stopped.finished }
 }
 
-pub fn tap(sound: Sound) {
-  catch_up()
+pub fn tap(sound: Sound, time: Duration) {
+  catch_up(time)
   if edit @drill is some(drill) { drill.tap(sound) }
 }
 
@@ -89,15 +89,15 @@ task keep_time {
   restart on @drill?.origin
 
   while @drill?.next_deadline() is some(deadline) {
-    await sleep(deadline - heard_time())
-    catch_up()
+    await sleep(deadline - heard_now())
+    catch_up(heard_now())
   }
 }
 
-fn catch_up() {
+fn catch_up(time: Duration) {
   if not @is_running { return }
-  (now, tempo, before) = (heard_time(), @goal, @speed)
-  if edit @drill is some(drill) { drill.advance(now, tempo) }
+  (tempo, before) = (@goal, @speed)
+  if edit @drill is some(drill) { drill.advance(time, tempo) }
   if @speed != before { @chosen_speed = @speed }
 }
 
@@ -106,5 +106,4 @@ pub fn may_count_in_at(time: Duration) -> Bool {
   @drill is some(drill) and drill.may_count_in_at(time, @goal)
 }
 
-// When the sound that's reaching the ear now left the page.
-fn heard_time() -> Duration { page_time() - Speaker.latency() }
+fn heard_now() -> Duration { as_heard(page_time()) }

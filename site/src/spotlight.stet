@@ -1,6 +1,7 @@
 // Which reply the score should light up, along with its figure and the ribbon between them.
 import ./music/phrase { Phrase }
 import ./music/reply { Reply }
+import ./playback/playhead
 import ./session
 import ./transport
 
@@ -29,7 +30,7 @@ pub fn is_on(reply: Reply) -> Bool {
   if @pointed_at == reply.answer { return true }
   match transport.mode {
     :stopped => false
-    :looping | :practicing => transport.playhead is some(step) and reply.answer.covers(step)
+    :looping | :practicing => playhead.step is some(step) and reply.answer.covers(step)
     :comparing(compared) => compared.answer == reply.answer
   }
 }

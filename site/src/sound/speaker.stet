@@ -14,6 +14,9 @@ pub port Speaker {
 // The clock that `Speaker.play` goes by.
 pub fn page_time() -> Duration { Clock.monotonic_micros() * 1us }
 
+// When the sound that reaches the ear at this time left the page.
+pub fn as_heard(time: Duration) -> Duration { time - Speaker.latency() }
+
 // The audio clock moves in small jumps. Following those would make the rhythm uneven, so it's
 // matched to the page's clock again only when they've drifted this many seconds apart.
 const most_drift = 0.03

@@ -1,9 +1,10 @@
 // The box drum, which can be struck, and which shows each hit as it's heard.
-import ../echoes { is_hitting }
 import ../music/hits { Drummer, Hit }
 import ../music/pattern { Sound }
+import ../playback/by_hand
+import ../playback/echoes { is_hitting }
+import ../playback/recording
 import ../practice
-import ../transport
 import ./cabinet { Cabinet }
 import ./sound_hole { SoundHole }
 
@@ -33,9 +34,9 @@ pub view Drum() {
 view Pad(sound: Sound, title: Str, letter: Str) {
   <button
     class="plain pad {sound.name}"
-    class.heeded={transport.is_recording or practice.is_running}
-    on.pointerdown={if event.button == 0 { transport.strike(sound, event.time_stamp) }}
-    on.click={if event.click_count == 0 { transport.strike(sound, event.time_stamp) }}
+    class.heeded={recording.is_on or practice.is_running}
+    on.pointerdown={if event.button == 0 { by_hand.strike(sound, event.time_stamp) }}
+    on.click={if event.click_count == 0 { by_hand.strike(sound, event.time_stamp) }}
   >
     {title}
     <kbd aria-hidden="true">{letter}</kbd>

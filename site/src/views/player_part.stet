@@ -1,8 +1,9 @@
 // The wooden half of the score, where the player writes.
 import widgets/list_keys
 import ../music/pattern { Sound, Step, count_of, place_of, step_count, steps_per_beat }
+import ../playback/by_hand
+import ../playback/playhead
 import ../session
-import ../transport
 import ./bars { Bar }
 
 table Lane | title: Str | sound: Sound? {
@@ -40,7 +41,7 @@ pub view PlayerPart(bar: Bar) {
       for step in bar.start..bar.end() {
         <span
           class="count"
-          class.now={transport.playhead == step}
+          class.now={playhead.step == step}
           class.beat={step % steps_per_beat == 0}
         >
           {count_of(step)}
@@ -72,7 +73,7 @@ view Cell(lane: Lane, step: Step) {
       session.toggle_accent(step)
     }
 
-    if @is_on and not was_on { transport.preview(step) }
+    if @is_on and not was_on { by_hand.preview(step) }
   }
 
   <button

@@ -1,5 +1,5 @@
+import ../playback/playhead
 import ../practice
-import ../transport
 import ./bars { Bar }
 import ./brackets { Brackets }
 import ./player_part { PlayerPart }
@@ -50,7 +50,7 @@ view StretchFrame(bar: Bar) {
 view Playhead(bar: Bar) {
   <div class="overlay">
     <div class="lane">
-      if transport.playhead is some(step) and bar.meets(step, step + 1) {
+      if playhead.step is some(step) and bar.meets(step, step + 1) {
         <div class="playhead" style.grid-column="{bar.line_at(step)}"></div>
       }
     </div>

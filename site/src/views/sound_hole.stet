@@ -2,12 +2,12 @@
 // syncopated, follow the playhead, and close when it has nothing to say.
 import ../music/mood { max_talkativeness }
 import ../music/pattern { step_count }
+import ../playback/playhead
 import ../session
-import ../transport
 
 pub view SoundHole(is_knocking: Bool) {
   live shyness = 1.0 - F64(session.current.mood.talkativeness) / F64(max_talkativeness)
-  live gaze = transport.playhead.map(step => 9.0 * F64(step) / F64(step_count) - 4.5) else 0.0
+  live gaze = playhead.step.map(step => 9.0 * F64(step) / F64(step_count) - 4.5) else 0.0
 
   <g transform="translate(185 214)" class.knocking={is_knocking}>
     <circle class="rosette" r="52"/>

@@ -2,6 +2,8 @@ import icons { Icon }
 import ../music/hits { Drummer, strokes_of }
 import ../music/pattern { Pattern }
 import ../music/tempo { fastest, slowest }
+import ../playback/mix
+import ../playback/recording
 import ../practice
 import ../session
 import ../sound/wav { wav_of }
@@ -33,7 +35,7 @@ pub view Toolbar() {
     <div class="group hearing" role="group" aria-label="What you hear">
       <PartToggle drummer={:player} title="You"/>
       <PartToggle drummer={:tenant} title="Tenant"/>
-      <SoundToggle title="Click" is_on={transport.has_click} on.toggle={transport.toggle_click()}/>
+      <SoundToggle title="Click" is_on={mix.has_click} on.toggle={mix.toggle_click()}/>
     </div>
     <div class="tools">
       <PatternTools/>
@@ -45,14 +47,14 @@ pub view Toolbar() {
 view RecordButton() {
   <button
     class="record"
-    aria-pressed={transport.is_recording}
+    aria-pressed={recording.is_on}
     data-tip="Write by playing the drum, or the F and J keys"
     on.click={transport.toggle_recording()}
   >
     <span class="lamp"></span>
     if transport.is_counting_in {
       "Ready…"
-    } else if transport.is_recording {
+    } else if recording.is_on {
       "Tap now"
     } else {
       "Tap it in"
@@ -136,8 +138,8 @@ view IconButton(title: Str, children: view(), ...button) {
 view PartToggle(drummer: Drummer, title: Str) {
   <SoundToggle
     title={title}
-    is_on={not transport.muted.has(drummer)}
-    on.toggle={transport.toggle_muted(drummer)}
+    is_on={not mix.muted.has(drummer)}
+    on.toggle={mix.toggle_muted(drummer)}
   />
 }
 

@@ -1,5 +1,5 @@
 // The hits that have just been heard, which the drum shows for a moment.
-import ./music/hits { Drummer, Hit }
+import ../music/hits { Drummer, Hit }
 
 const fresh_time = 70ms
 const fading_time = 750ms
