@@ -4,7 +4,7 @@ import json
 import random
 import test_tabs { BrowserTab, open_tab }
 import ./music/grooves { Groove }
-import ./saves { Stored }
+import ./saving/archive { ArchiveJson }
 
 with test_tabs
 
@@ -39,8 +39,8 @@ fn random_moves(seed: Int, count: Int) -> List<(Int, Move)> {
   moves
 }
 
-fn stored(tab: BrowserTab) -> Stored {
-  json.decode<Stored>(tab.stored(:unsent, "saves") else "\{}")
+fn stored(tab: BrowserTab) -> ArchiveJson {
+  json.decode<ArchiveJson>(tab.stored(:unsent, "saves") else "\{}")
 }
 
 fn expect_nothing_lost_through(moves: [(Int, Move)]) {
@@ -61,7 +61,7 @@ fn expect_nothing_lost_through(moves: [(Int, Move)]) {
         // It's this test that writes over the saved duet here, and not the page.
         before = stored(tab)
         latest.retain((_, code) => code != before.latest)
-        missed = Stored { ..before, latest: "{groove.notation}.{90 + turn}.0.5.0" }
+        missed = ArchiveJson { ..before, latest: "{groove.notation}.{90 + turn}.0.5.0" }
         tab.store(:unsent, "saves", json.encode(missed), is_heard: false)
       }
     }

@@ -1,7 +1,7 @@
 // The duet that's being worked on, and the changes that the player can make to it.
 import extra/undo
 import widgets/toasts
-import ./keeping { Kept }
+import ./messages
 import ./music/duet { Conflict, Duet }
 import ./music/figures { find_open_spaces }
 import ./music/grooves { Groove }
@@ -13,8 +13,8 @@ import ./music/piece { Piece }
 import ./music/repeating { Hitch }
 import ./music/reply { Reply, count_knocks }
 import ./music/tempo { Tempo }
-import ./messages
-import ./saves { Save }
+import ./saving/archive { SavedCode }
+import ./saving/keeping { SavedPiece }
 
 type Dial = talkativeness | syncopation | tempo
 
@@ -23,12 +23,14 @@ fn first_piece() -> Piece {
   Piece { duet: Duet(Groove.anyone_home.pattern(), Mood { whim: 73 }), tempo: 88 }
 }
 
-// `arrival` goes up whenever a piece comes from a link or another tab. So Undo and Redo can tell a
-// step between two versions of a piece from a step to a different piece. `save` says which of the
-// saved duets it is, if any.
-type Version { piece: Piece, save: Save?, arrival: Int = 0 }
+// A state that Undo can come back to. `save` says which of the saved duets it is, if any. `arrival`
+// goes up whenever a piece comes from a link or another tab, and an edit leaves it alone.
+type Version { piece: Piece, save: SavedCode?, arrival: Int = 0 }
 
-var version = Version { piece: keeping.saved?.piece else first_piece(), save: keeping.saved?.save }
+var version = Version {
+  piece: keeping.latest?.piece else first_piece(),
+  save: keeping.latest?.save,
+}
 
 // The pins that have just made the page refuse an edit.
 pub var in_the_way: List<Reply> = []
@@ -66,18 +68,18 @@ task follow_the_link {
 
 task follow_other_tabs {
   run while not keeping.has_link
-  restart on keeping.saved
+  restart on keeping.latest
 
-  if keeping.saved is some(latest) { open(latest.piece, latest.save) }
+  if keeping.latest is some(latest) { open(latest.piece, latest.save) }
 }
 
 // Its link alone wouldn't say which duet it is, if another is identical.
-pub fn open_earlier(entry: Kept) {
+pub fn open_earlier(entry: SavedPiece) {
   open(entry.piece, entry.save)
   keeping.go_to_link(entry.piece)
 }
 
-fn open(outside: Piece, save: Save?) {
+fn open(outside: Piece, save: SavedCode?) {
   if outside == @piece and save == @version.save { return }
   @history.record(@version)
   @version = Version { piece: outside, save, arrival: @version.arrival + 1 }
@@ -214,9 +216,17 @@ fn commit(take next: Piece, dial: Dial?) {
 }
 
 fn settle(before: Version) {
-  from = if before.arrival == @version.arrival { copy before.save } else { copy @version.save }
-  @version.save = keeping.save(@piece, from)
+  @version.save = keeping.save(@piece, save_to_replace(before, @version))
   end_gestures()
+}
+
+// A save may replace only the same duet, or another one would be lost. An edit, or an Undo or Redo
+// of one, stays with the duet that was on screen, whose newest save is in `before`. The one that
+// the history remembers has been replaced since. But if Undo or Redo steps over an arrival,
+// `before` is a different duet, and its save has to stay.
+fn save_to_replace(before: Version, after: Version) -> SavedCode? {
+  is_same_duet = before.arrival == after.arrival
+  if is_same_duet { before.save } else { after.save }
 }
 
 fn end_gestures() {

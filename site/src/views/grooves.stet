@@ -2,16 +2,16 @@
 import icons { Icon }
 import widgets/dialog
 import widgets/menus
-import ../keeping { Kept }
 import ../music/grooves { Groove }
 import ../music/hits { strokes_of }
 import ../music/pattern { Pattern, place_of }
+import ../saving/keeping { SavedPiece }
 import ../session
 import ./miniature { Miniature }
 
 pub view Grooves() {
   // Another tab may renumber the list before the answer comes, so this holds the entry itself.
-  var asking_about: Kept? = none
+  var asking_about: SavedPiece? = none
 
   <menus.Menu>
     view label() { "Grooves" <Icon name={icons.chevron_down}/> }
@@ -30,7 +30,7 @@ pub view Grooves() {
   }
 }
 
-view EarlierDuet(number: Int, entry: Kept, on.delete) {
+view EarlierDuet(number: Int, entry: SavedPiece, on.delete) {
   piece = entry.piece
 
   <div class="earlier">
@@ -49,7 +49,7 @@ view EarlierDuet(number: Int, entry: Kept, on.delete) {
   </div>
 }
 
-view AskToDelete(entry: Kept, on.close) {
+view AskToDelete(entry: SavedPiece, on.close) {
   <dialog.AlertDialog class="confirm" aria-labelledby="delete-question" on.close={on.close()}>
     <h2 id="delete-question">"Delete this earlier duet, at {entry.piece.tempo} bpm?"</h2>
     <Miniature pattern={entry.piece.duet.pattern}/>

@@ -1,5 +1,6 @@
+import json
 import test_tabs { BrowserTab, css, open_blank_tab, open_tab, role, wait }
-import ./reading {
+import ../reading {
   earlier_duets, first_answer, first_pattern, is_still_pinned, player_part, reply_b, tenant_part,
 }
 
@@ -148,7 +149,7 @@ test "a save that can't be read is kept, for a version of the page that can" {
   tab.store(:local, "piece", `"nonsense"`)
   tab.visit("/")
   tab.type("Tempo", "60")
-  expect json.decode<Stored>(tab.stored(:unsent, "saves") else "").earlier == ["nonsense"]
+  expect json.decode<ArchiveJson>(tab.stored(:unsent, "saves") else "").earlier == ["nonsense"]
   expect earlier_duets(tab) == []
 }
 
@@ -209,9 +210,11 @@ test "an earlier duet's link in the address bar is refused once it's cut" {
 fn open_with_older_saves() -> BrowserTab {
   tab = open_blank_tab()
   tab.store(:local, "piece", json.encode(older_code("S", 100)))
-  tab.store(:local, "shelf", json.encode(Shelf {
-    codes: [older_code("B", 60), older_code("s", 70)],
-  }))
+  tab.store(
+    :local,
+    "shelf",
+    "\{\"codes\":{json.encode([older_code("B", 60), older_code("s", 70)])}}",
+  )
 
   tab.visit("/")
   tab
