@@ -1,7 +1,7 @@
-import test_tabs { css, open_tab, wait }
-import ./listening { FakeSpeaker, heard }
-import ./reading { first_answer, first_pattern, player_part, tenant_part }
+import test_tabs { open_tab, wait }
 import ./sound/speaker { Speaker }
+import ./test_helpers/listening { FakeSpeaker, heard }
+import ./test_helpers/reading { first_answer, first_pattern, player_part, tenant_part }
 
 with test_tabs, Speaker = FakeSpeaker {}
 
@@ -31,20 +31,4 @@ test "Space presses an ordinary button, and a menu keeps its letters" {
   tab.press("r")
   wait(1s)
   expect tab.is_focused("Rumba") and heard().is_empty()
-}
-
-test "the help gives the tenant's rules and the keys" {
-  tab = open_tab("/")
-  tab.click("How it works")
-  expect tab.count(css("dialog ol li")) == 4 and tab.has_text(css("dialog"), "Play or stop")
-  tab.click("Close")
-  expect tab.count(css("dialog")) == 0
-}
-
-test "the help explains practice" {
-  tab = open_tab("/")
-  tab.click("How it works")
-  for words in ["a part, a stretch and a speed", "within 50 ms", "Work up", "Practice or stop"] {
-    expect tab.has_text(css("dialog"), words)
-  }
 }

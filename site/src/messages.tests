@@ -1,5 +1,6 @@
 import test_tabs { BrowserTab, css, open_tab, wait }
-import ./reading { reply_b }
+import ./test_helpers/controls { press_all }
+import ./test_helpers/reading { reply_b }
 
 with test_tabs
 
@@ -39,7 +40,7 @@ test "a repeated message gets its full time" {
 test "a repeated message leaves an offer to unpin alone" {
   tab = open_tab("/")
   tab.press_in(reply_b, "enter")
-  for button in ["Clear", "Copy a link", "Copy a link"] { tab.press_in(button, "enter") }
+  press_all(tab, ["Clear", "Copy a link", "Copy a link"])
   expect tab.count(css(".toast")) == 2 and tab.is_visible("Unpin it and go ahead")
 }
 

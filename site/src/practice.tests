@@ -1,7 +1,8 @@
 import test_tabs { css, open_tab, wait }
-import ./listening { FakeSpeaker, heard }
-import ./practicing { clicks, counted_in, note, open_practice, stage, start, tally }
 import ./sound/speaker { Speaker }
+import ./test_helpers/controls { press_all }
+import ./test_helpers/listening { FakeSpeaker, heard }
+import ./test_helpers/practicing { clicks, counted_in, note, open_practice, stage, start, tally }
 
 with test_tabs, Speaker = FakeSpeaker {}
 
@@ -33,7 +34,7 @@ test "practice counts in one bar, and loops just the stretch without a gap" {
 
 test "You, Tenant and Click work as they do for Play, and the playhead keeps to the stretch" {
   tab = open_practice(2, 3)
-  for button in ["Hear You", "Hear Click"] { tab.click(button) }
+  press_all(tab, ["Hear You", "Hear Click"], way: :mouse)
   var player = start(tab)
   player.wait_until(-100)
   expect tab.count(css(".playhead")) == 0

@@ -1,9 +1,10 @@
 // "Repeat bar 1" on the page. music/repeating.tests has more of its rules.
 import test_tabs { BrowserTab, css, open_tab, wait }
-import ./listening { FakeSpeaker, heard }
-import ./practicing { counted_in, set_up, stage, start, tally }
-import ./reading { first_answer, first_pattern, player_part, tenant_part }
 import ./sound/speaker { Speaker }
+import ./test_helpers/controls { press_all }
+import ./test_helpers/listening { FakeSpeaker, heard }
+import ./test_helpers/practicing { counted_in, set_up, stage, start, tally }
+import ./test_helpers/reading { first_answer, first_pattern, player_part, settings, tenant_part }
 
 with test_tabs, Speaker = FakeSpeaker {}
 
@@ -15,10 +16,6 @@ const two_replies = "0_4_4_8_0.8_13_22_27_8"
 fn open_with(replies: Str) -> BrowserTab { open_tab("/#{first_pattern}.88.8.5.0.{replies}") }
 
 fn parts(tab: BrowserTab) -> (Text, Text) { (player_part(tab), tenant_part(tab)) }
-
-fn settings(tab: BrowserTab) -> List<Text> {
-  ["Tempo", "Talkativeness", "Syncopation"].map(slider => tab.value(slider))
-}
 
 fn pinned(tab: BrowserTab) -> List<Text> {
   tab.texts(css(".reply:has([aria-pressed=true]) .spoken:nth-of-type(2) small"))
@@ -34,19 +31,19 @@ test "one press makes the bars alike, and the copy has its own bracket, card and
     == ["You, from bar 2, beat 1", "Tenant, from bar 2, beat 2"]
   expect tab.name_of(css(".second .answer")) == "Pin A quoted, on bar 2, beat 2"
   expect tab.count(css(`.second .ribbon[d^="M 16 0"]`)) == 1
-  expect settings(tab) == ["88", "8", "5"] and tab.is_disabled(repeat)
+  expect settings(tab) == [88, 8, 5] and tab.is_disabled(repeat)
   expect tab.count(css(".toast")) == 0
 }
 
 test "a link, a reload and the downloaded loop all have the repeated duet" {
   set_time_limit(120s)
   tab = open_with(two_replies)
-  for button in [repeat, "Copy a link", "Download the loop"] { tab.press_in(button, "enter") }
+  press_all(tab, [repeat, "Copy a link", "Download the loop"])
   code = tab.copied()?.cut('#').1 else panic("no link was copied")
   friend = open_tab("/#{code}", browser: "friend")
   tab.reload()
   for page in [tab, friend] {
-    expect parts(page) == (mine_twice, answer_twice) and settings(page) == ["88", "8", "5"]
+    expect parts(page) == (mine_twice, answer_twice) and settings(page) == [88, 8, 5]
     expect page.is_disabled(repeat)
   }
 
@@ -59,7 +56,7 @@ test "one Undo brings back the whole duet, and Redo repeats the bar again" {
   tab = open_with(two_replies)
   tab.press_in("Copy a link", "enter")
   (before, link) = (parts(tab), tab.copied())
-  for button in [repeat, "Undo", "Copy a link"] { tab.press_in(button, "enter") }
+  press_all(tab, [repeat, "Undo", "Copy a link"])
   expect parts(tab) == before and tab.copied() == link and not tab.is_disabled(repeat)
   tab.press_in("Redo", "enter")
   expect parts(tab) == (mine_twice, answer_twice)
@@ -170,7 +167,7 @@ test "a message says when a rule has got in the way" {
   tab.click(repeat)
   expect parts(tab) == (mine_twice, answer) and pinned(tab) == before
   expect tab.count(css(".toast")) == 1 and tab.has_text(css(".toast"), message)
-  expect settings(tab) == ["88", "8", "5"] and tab.is_disabled(repeat)
+  expect settings(tab) == [88, 8, 5] and tab.is_disabled(repeat)
 }
 
 test "practice carries on if its strokes are the same, and otherwise starts over" {

@@ -2,12 +2,13 @@
 // proofs end at the Duet, and can't tell if a control starts a new one or a view misreads it.
 import random
 import test_tabs { BrowserTab, css, open_tab, wait }
-import ./listening { FakeSpeaker, heard }
 import ./music/grooves { Groove }
 import ./music/mood { Syncopation, Talkativeness }
 import ./music/pattern { Step, place_of }
-import ./reading { player_part, reply_b, tenant_part }
 import ./sound/speaker { Speaker }
+import ./test_helpers/controls { press_all }
+import ./test_helpers/listening { FakeSpeaker, heard }
+import ./test_helpers/reading { player_part, reply_b, tenant_part }
 
 with test_tabs, Speaker = FakeSpeaker {}
 
@@ -107,7 +108,7 @@ fn expect_to_hear_the_score(tab: BrowserTab) {
   // Strokes sounded as they were written. After those, the click marks step 0 for the times.
   previews = heard().size
   tab.type("Tempo", "150")
-  for button in ["Hear Click", "Play"] { tab.press_in(button, "enter") }
+  press_all(tab, ["Hear Click", "Play"])
   wait(3150ms)
   expect heard(skipping: previews).filter(note => note.contains("knock")) == written
 }
@@ -122,9 +123,7 @@ fn expect_rules_through(moves: [Move]) {
       :click_cell(lane, step) => tab.fire_event(css("#cell-{lane.name}-{step}"), "click")
       :set_talkativeness(setting) => tab.type("Talkativeness", "{setting}")
       :set_syncopation(setting) => tab.type("Syncopation", "{setting}")
-      :choose(groove) => {
-        for button in ["Grooves", groove.title] { tab.press_in(button, "enter") }
-      }
+      :choose(groove) => press_all(tab, ["Grooves", groove.title])
       :flip_pin(choice) => if not before.is_empty() {
         index = choice % before.size
         tab.press_in(css(".reply:nth-child({index + 1}) [aria-pressed]"), "enter")

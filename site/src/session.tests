@@ -1,5 +1,7 @@
 import test_tabs { BrowserTab, css, open_tab, wait }
-import ./reading { first_answer, first_pattern, is_still_pinned, player_part, reply_b, tenant_part }
+import ./test_helpers/reading {
+  first_answer, first_pattern, is_still_pinned, player_part, reply_b, tenant_part,
+}
 
 with test_tabs
 

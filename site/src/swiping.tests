@@ -1,10 +1,11 @@
 // What a finger does to the page, and what it leaves alone when it scrolls.
 import random
 import test_tabs { BrowserTab, css, wait }
-import ./listening { FakeSpeaker }
-import ./practicing { note, open_by_touch, set_up, start }
-import ./reading { first_answer, tenant_part }
 import ./sound/speaker { Speaker }
+import ./test_helpers/controls { open_by_touch }
+import ./test_helpers/listening { FakeSpeaker }
+import ./test_helpers/practicing { note, set_up, start }
+import ./test_helpers/reading { first_answer, settings, sliders, tenant_part }
 
 with test_tabs, Speaker = FakeSpeaker {}
 
@@ -25,16 +26,12 @@ fn slide_from(tab: BrowserTab, target: Str, x: F64, y: F64, moves: [(F64, F64)])
 
 const straight_up: List<(F64, F64)> = [(0.0, -200.0)]
 
-fn settings(tab: BrowserTab) -> List<Int> {
-  ["Talkativeness", "Syncopation", "Tempo"].filter_map(slider => tab.value(slider).to_int())
-}
-
 test "a swipe from a dial or from Tempo scrolls the page, and changes nothing" {
   set_time_limit(120s)
   tab = open_by_touch(390, 800)
   for (slider, across) in [("Tempo", 0.95), ("Talkativeness", 0.2), ("Syncopation", 0.95)] {
     expect slide(tab, slider, across, straight_up)
-    expect settings(tab) == [8, 5, 88] and tenant_part(tab) == first_answer
+    expect settings(tab) == [88, 8, 5] and tenant_part(tab) == first_answer
     expect tab.is_disabled("Undo") and tab.stored(:unsent, "saves") is none
   }
 }
@@ -56,7 +53,7 @@ test "a tap or a sideways drag sets a dial or Tempo, and one Undo takes it back"
   set_time_limit(120s)
   tab = open_by_touch(390, 800)
   moves: List<(F64, F64)> = each([], [(-10.0, 0.0)], [(40.0, 3.0), (-20.0, 30.0)])
-  for i, slider in ["Talkativeness", "Syncopation", "Tempo"] {
+  for i, slider in sliders {
     before = settings(tab)
     expect not slide(tab, slider, 0.2, moves)
     expect settings(tab)[i] < before[i]

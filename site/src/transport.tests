@@ -1,6 +1,7 @@
 import test_tabs { BrowserTab, css, in_row, open_tab, wait }
-import ./listening { FakeSpeaker, heard }
-import ./reading { first_pattern, is_still_pinned, player_part, reply_b, tenant_part }
+import ./test_helpers/controls { press_all }
+import ./test_helpers/listening { FakeSpeaker, heard }
+import ./test_helpers/reading { first_pattern, is_still_pinned, player_part, reply_b, tenant_part }
 
 with test_tabs, Speaker = FakeSpeaker {}
 
@@ -84,7 +85,7 @@ test "You, Tenant and Click change neither the downloaded loop nor Hear both" {
   set_time_limit(120s)
   tab = open_at_150()
   tab.click("Download the loop")
-  for button in ["Hear You", "Hear Tenant", "Hear Click", "Download the loop"] { tab.click(button) }
+  press_all(tab, ["Hear You", "Hear Tenant", "Hear Click", "Download the loop"], way: :mouse)
   loops = tab.downloads()
   expect loops.size == 2 and loops[0] == loops[1]
 
@@ -148,7 +149,7 @@ test "an early tap isn't played a second time by the loop" {
 test "nothing is written after the recording or the loop has been stopped" {
   tab = start_tapping()
   wait(2s)
-  for button in each(["Tap now"][..], ["Stop", "Play"][..]) { tab.press_in(button, "enter") }
+  press_all(tab, each(["Tap now"][..], ["Stop", "Play"][..]))
   wait(500ms)
   tab.press("f")
   expect player_part(tab) == "-".repeat(32)

@@ -1,7 +1,7 @@
 import test_tabs { BrowserTab }
-import ./listening { FakeSpeaker, heard }
-import ./practicing { Player, clicks, note, open_practice, stage, start, tally }
 import ./sound/speaker { Speaker }
+import ./test_helpers/listening { FakeSpeaker, heard }
+import ./test_helpers/practicing { Player, clicks, note, open_practice, stage, start, tally }
 
 with test_tabs, Speaker = FakeSpeaker {}
 

@@ -1,5 +1,5 @@
 import test_tabs { BrowserTab, css, open_tab, wait }
-import ../reading { first_answer, tenant_part }
+import ../test_helpers/reading { first_answer, tenant_part }
 
 with test_tabs
 

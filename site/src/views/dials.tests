@@ -1,5 +1,6 @@
 import test_tabs { BrowserTab, css, open_tab, wait }
-import ../reading { first_answer, first_pattern, player_part, tenant_part }
+import ../test_helpers/controls { press_all }
+import ../test_helpers/reading { first_answer, first_pattern, player_part, tenant_part }
 
 with test_tabs
 
@@ -103,7 +104,7 @@ fn replies(tab: BrowserTab) -> List<(Int, Int)> {
 test "a square, talkative tenant doesn't babble, however often it's asked" {
   set_time_limit(120s)
   tab = open_tab("/")
-  for button in ["Grooves", "Shave and a haircut"] { tab.click(button) }
+  press_all(tab, ["Grooves", "Shave and a haircut"], way: :mouse)
   tab.type("Talkativeness", "16")
   tab.type("Syncopation", "0")
   for presses in 0..=20 {

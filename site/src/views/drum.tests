@@ -1,7 +1,7 @@
 import test_tabs { css, open_tab, wait }
-import ../listening { FakeSpeaker, heard }
-import ../reading { first_pattern, player_part }
 import ../sound/speaker { Speaker }
+import ../test_helpers/listening { FakeSpeaker, heard }
+import ../test_helpers/reading { first_pattern, player_part }
 
 with test_tabs, Speaker = FakeSpeaker {}
 

@@ -1,6 +1,7 @@
-import json
 import test_tabs { BrowserTab, css, open_blank_tab, open_tab }
-import ../reading { first_answer, first_pattern, player_part, tenant_part }
+import ../test_helpers/controls { press_all }
+import ../test_helpers/reading { first_answer, first_pattern, player_part, tenant_part }
+import ../test_helpers/seeding { open_with_two_slots }
 
 with test_tabs
 
@@ -10,14 +11,7 @@ const patterns: List<Text> = [
   "sSbB----------------------------",
 ]
 
-// The older page saved one earlier duet for each of the patterns.
-fn open_with_earlier_duets() -> BrowserTab {
-  tab = open_blank_tab()
-  codes = patterns.map(pattern => "{pattern}.88.0.5.0")
-  tab.store(:local, "shelf", "\{\"codes\":{json.encode(codes)}}")
-  tab.visit("/")
-  tab
-}
+const codes: List<Text> = patterns.map(pattern => "{pattern}.88.0.5.0")
 
 // Opens the menu, and reads each miniature back in the pattern's notation.
 fn miniatures(tab: BrowserTab) -> List<Text> {
@@ -43,14 +37,14 @@ fn miniature_in(tab: BrowserTab, box: Str) -> Text {
 }
 
 test "each earlier duet shows its own pattern, and says it to a screen reader" {
-  tab = open_with_earlier_duets()
+  tab = open_with_two_slots(earlier: codes)
   expect miniatures(tab) == patterns
   tab.click("Grooves")
   expect tab.attribute("Earlier duet 3, at 88 bpm", "aria-description")
     == "slap on bar 1, beat 1; accented slap on bar 1, beat 1e; bass on bar 1, beat 1&; accented bass on bar 1, beat 1a"
 }
 
-// The same, but saved by this page, with the first screen's duet as the latest.
+// Saves an earlier duet for each of the patterns, and then the first screen's as the latest.
 fn open_after_displacing() -> BrowserTab {
   tab = open_blank_tab()
   for pattern in patterns + [first_pattern] {
@@ -61,22 +55,22 @@ fn open_after_displacing() -> BrowserTab {
   tab
 }
 
-fn go_to_delete(tab: BrowserTab, number: Int) {
-  for button in ["Grooves", "Delete earlier duet {number}"] { tab.click(button) }
-}
-
 test "deleting asks first, and takes just that entry from every tab, for good" {
   set_time_limit(180s)
-  tab = if each(true, false) { open_with_earlier_duets() } else { open_after_displacing() }
+  tab = if each(true, false) {
+    open_with_two_slots(earlier: codes)
+  } else {
+    open_after_displacing()
+  }
+
   other = open_tab("/")
   score = (player_part(tab), tenant_part(tab))
-  go_to_delete(tab, 2)
+  press_all(tab, ["Grooves", "Delete earlier duet 2"], way: :mouse)
   expect miniature_in(tab, "dialog") == patterns[1]
   tab.click("Cancel")
   expect miniatures(tab) == patterns
 
-  go_to_delete(tab, 2)
-  tab.click("Delete")
+  press_all(tab, ["Grooves", "Delete earlier duet 2", "Delete"], way: :mouse)
   left: List<Text> = [patterns[0], patterns[2]]
   for page in [tab, other] {
     expect miniatures(page) == left and (player_part(page), tenant_part(page)) == score
@@ -88,7 +82,7 @@ test "deleting asks first, and takes just that entry from every tab, for good" {
 }
 
 test "the keys alone can delete an entry, and the page's shortcuts wait for the answer" {
-  tab = open_with_earlier_duets()
+  tab = open_with_two_slots(earlier: codes)
   tab.press_in("Grooves", "enter")
   for key in ["end", "up", "up"] { tab.press(key) }
   expect tab.is_focused("Delete earlier duet 2")
@@ -104,19 +98,17 @@ test "the keys alone can delete an entry, and the page's shortcuts wait for the 
 test "an earlier duet that's on screen stays there when its entry is deleted" {
   set_time_limit(120s)
   tab = open_after_displacing()
-  for button in ["Grooves", "Earlier duet 3, at 88 bpm"] { tab.click(button) }
-  go_to_delete(tab, 3)
-  tab.click("Delete")
+  press_all(tab, ["Grooves", "Earlier duet 3, at 88 bpm"], way: :mouse)
+  press_all(tab, ["Grooves", "Delete earlier duet 3", "Delete"], way: :mouse)
   expect player_part(tab) == patterns[2] and miniatures(tab) == patterns[..2]
 }
 
 test "the entry that was asked about is deleted, whatever another tab does meanwhile" {
   set_time_limit(120s)
-  tab = open_with_earlier_duets()
+  tab = open_with_two_slots(earlier: codes)
   other = open_tab("/")
-  go_to_delete(tab, 2)
-  go_to_delete(other, 1)
-  other.click("Delete")
+  press_all(tab, ["Grooves", "Delete earlier duet 2"], way: :mouse)
+  press_all(other, ["Grooves", "Delete earlier duet 1", "Delete"], way: :mouse)
   other.type("Tempo", "70")
   tab.click("Delete")
   for page in [tab, other] {
@@ -126,7 +118,7 @@ test "the entry that was asked about is deleted, whatever another tab does meanw
 
 test "each miniature and its delete button fit the menu, on a phone and a laptop" {
   set_time_limit(120s)
-  tab = open_with_earlier_duets()
+  tab = open_with_two_slots(earlier: codes)
   width = each(320, 1280)
   tab.resize(width, 800)
   tab.click("Grooves")

@@ -1,5 +1,5 @@
 import test_tabs { BrowserTab, css, open_tab }
-import ../reading { first_pattern, player_part, tenant_part }
+import ../test_helpers/reading { first_pattern, player_part, tenant_part }
 
 with test_tabs
 

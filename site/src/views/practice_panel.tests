@@ -1,22 +1,38 @@
 import test_tabs { BoundingBox, BrowserTab, css, open_tab, wait }
-import ../listening { FakeSpeaker }
-import ../practicing { counted_in, open_by_touch, set_up, tally }
 import ../sound/speaker { Speaker }
+import ../test_helpers/controls { open_by_touch }
+import ../test_helpers/listening { FakeSpeaker }
+import ../test_helpers/practicing { counted_in, set_up, tally }
 
 // Chromium's own speaker has a delay, which would put a tap on the first step in the count-in.
 with test_tabs, Speaker = FakeSpeaker {}
 
+// The page scrolls by whole pixels, and a row's edge needn't be on one. So a row that has been
+// scrolled up against the dock may be under it by this much.
+const scroll_rounding = 0.5
+
 // Each match is whole on a screen of this size, and none is over another.
-fn expect_in_view(tab: BrowserTab, selectors: [Str], width: F64, height: F64) {
+fn expect_in_view(tab: BrowserTab, selectors: [Str], width: Int, height: Int) {
   var boxes = List<BoundingBox>()
   for selector in selectors { boxes.append(tab.bounding_boxes(css(selector))) }
 
-  expect boxes.filter(box => box.x < 0.0 or box.x + box.width > width) == []
-  expect boxes.filter(box => box.y < 0.0 or box.y + box.height > height) == []
+  expect boxes.filter(box => box.x < 0.0 or box.x + box.width > F64(width)) == []
+  expect boxes.filter(box => box.y < 0.0 or box.y + box.height > F64(height)) == []
   for i, box in boxes {
-    inside = BoundingBox { ..box, y: box.y + 0.5, height: box.height - 1.0 }
+    inside = BoundingBox {
+      ..box,
+      y: box.y + scroll_rounding,
+      height: box.height - 2.0 * scroll_rounding,
+    }
+
     expect boxes[..i].filter(other => other.overlaps(inside)) == []
   }
+}
+
+// `part` matches the lanes or the cells of the part that's being practiced.
+fn expect_practice_in_view(tab: BrowserTab, part: Str, width: Int, height: Int) {
+  expect_in_view(tab, [".pad", ".progress", part, ".marks"], width, height)
+  expect not tab.overflows_horizontally(css("html"))
 }
 
 test "either way up, a phone shows both pads, all eight beats of either part and the tally at once" {
@@ -37,12 +53,12 @@ test "either way up, a phone shows both pads, all eight beats of either part and
     tab.tap("Thump the bass")
     player.wait_until(3300)
     expect tally(tab).ends_with(ending)
-    expect_in_view(tab, [".pad", ".progress", lanes, ".marks"], F64(width), F64(height))
-    expect_in_view(tab, [".round-tally", ".start", ".pad"], F64(width), F64(height))
+    expect_practice_in_view(tab, lanes, width, height)
+    expect_in_view(tab, [".round-tally", ".start", ".pad"], width, height)
   }
 
   tab.tap("Stop practice")
-  expect_in_view(tab, [".review", ".start"], F64(width), F64(height))
+  expect_in_view(tab, [".review", ".start"], width, height)
 }
 
 test "starting from the foot of the page brings the part back into view" {
@@ -52,7 +68,7 @@ test "starting from the foot of the page brings the part back into view" {
   tab.resize(width, height)
   tab.focus(css(".reply:last-child button:last-child"))
   tab.press("p")
-  expect_in_view(tab, [".pad", ".progress", ".player-part", ".marks"], F64(width), F64(height))
+  expect_practice_in_view(tab, ".player-part", width, height)
 }
 
 test "turning the phone in the middle of a practice keeps the part in view" {
@@ -63,7 +79,7 @@ test "turning the phone in the middle of a practice keeps the part in view" {
   for (width, height) in [(844, 390), (390, 844)] {
     tab.resize(width, height)
     wait(100ms)
-    expect_in_view(tab, [".pad", ".progress", ".player-part", ".marks"], F64(width), F64(height))
+    expect_practice_in_view(tab, ".player-part", width, height)
   }
 }
 
@@ -82,28 +98,13 @@ test "practice's controls are whole and apart, at any width" {
       ".work-up",
       ".start",
     ]
-    expect_in_view(tab, controls, F64(width), 2000.0)
+    expect_in_view(tab, controls, width, 2000)
   }
 }
 
 const parts: List<(Text, Text)> = [
   ("My part", ".player-part .cell"), ("Tenant's part", ".tenant-part .cell"),
 ]
-
-fn expect_practice_in_view(tab: BrowserTab, cells: Str, width: Int, height: Int) {
-  expect_in_view(tab, [".pad", ".progress"], F64(width), F64(height))
-  controls = tab.bounding_boxes(css(".pad, .progress"))
-  for selector in [cells, ".marks"] {
-    expect tab.bounding_boxes(css(selector)).filter(box => {
-      inside = BoundingBox { ..box, y: box.y + 0.5, height: box.height - 1.0 }
-      inside.y < 0.0
-        or inside.y + inside.height > F64(height)
-        or controls.any(it => it.overlaps(inside))
-    }) == []
-  }
-
-  expect not tab.overflows_horizontally(css("html"))
-}
 
 test "a tablet shows both pads, either part and the tally at once, sideways and then upright" {
   set_time_limit(180s)

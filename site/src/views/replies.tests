@@ -1,6 +1,6 @@
 import test_tabs { css, in_row, open_tab, wait }
-import ../listening { FakeSpeaker, heard }
 import ../sound/speaker { Speaker }
+import ../test_helpers/listening { FakeSpeaker, heard }
 
 with test_tabs, Speaker = FakeSpeaker {}
 

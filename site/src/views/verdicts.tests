@@ -1,8 +1,8 @@
 import test_tabs { BrowserTab, css }
-import ../listening { FakeSpeaker }
-import ../practicing { open_practice, stage, start, tally }
-import ../reading { first_pattern }
 import ../sound/speaker { Speaker }
+import ../test_helpers/listening { FakeSpeaker }
+import ../test_helpers/practicing { open_practice, stage, start, tally }
+import ../test_helpers/reading { first_pattern }
 
 with test_tabs, Speaker = FakeSpeaker {}
 

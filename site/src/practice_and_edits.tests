@@ -1,9 +1,12 @@
 // What changes to the duet do to a practice, and that a practice does nothing to the duet.
 import test_tabs { BrowserTab, css, open_tab, wait }
-import ./listening { FakeSpeaker, heard }
-import ./practicing { Player, counted_in, note, open_practice, set_up, stage, start, tally }
-import ./reading { first_pattern, player_part, tenant_part }
 import ./sound/speaker { Speaker }
+import ./test_helpers/controls { press_all }
+import ./test_helpers/listening { FakeSpeaker, heard }
+import ./test_helpers/practicing {
+  Player, counted_in, note, open_practice, set_up, stage, start, tally,
+}
+import ./test_helpers/reading { first_pattern, player_part, tenant_part }
 
 with test_tabs, Speaker = FakeSpeaker {}
 
@@ -24,9 +27,7 @@ test "only an edit to what I'm to play starts over, and one that leaves nothing 
   set_time_limit(120s)
   tab = open_practice(1, 4)
   var player = finish_a_round_of_bar_1(tab)
-  for button in ["Ask again", "Bass on bar 2, beat 2", "Accent on bar 1, beat 1&"] {
-    tab.press_in(button, "enter")
-  }
+  press_all(tab, ["Ask again", "Bass on bar 2, beat 2", "Accent on bar 1, beat 1&"])
 
   tab.type("Tempo", "150")
   player.wait_until(8010)
@@ -76,9 +77,7 @@ test "a new part, stretch, speed or stroke clears the results, and counts in if 
 test "in the tenant's part, a new answer starts over, and a pin doesn't" {
   tab = open_practice(1, 4, part: "Tenant's part")
   _ = finish_a_round_of_bar_1(tab)
-  for button in ["Pin A quoted, on bar 1, beat 2", "Tenant's part"] {
-    tab.press_in(button, "enter")
-  }
+  press_all(tab, ["Pin A quoted, on bar 1, beat 2", "Tenant's part"])
 
   expect tally(tab) == "Round 1: 5 missed"
   tab.type("Talkativeness", "3")
@@ -87,7 +86,7 @@ test "in the tenant's part, a new answer starts over, and a pin doesn't" {
 
 // All that the player could lose, as the page shows it, saves it and hands it out.
 fn belongings(tab: BrowserTab) -> List<Text> {
-  for button in ["Copy a link", "Download the loop"] { tab.press_in(button, "enter") }
+  press_all(tab, ["Copy a link", "Download the loop"])
   [
     player_part(tab),
     tenant_part(tab),

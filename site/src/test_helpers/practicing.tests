@@ -1,5 +1,5 @@
 // Sets up a practice on the page, and plays along with it.
-import test_tabs { BrowserTab, css, open_blank_tab, open_tab, wait }
+import test_tabs { BrowserTab, css, open_tab, wait }
 import ./listening { heard }
 
 // The beats count from 1 to 8.
@@ -23,17 +23,8 @@ pub fn open_practice(first: Int, last: Int, speed: Int = 60, part: Str = "My par
   tab
 }
 
-pub fn open_by_touch(width: Int, height: Int) -> BrowserTab {
-  tab = open_blank_tab()
-  tab.add_touch_screen()
-  tab.resize(width, height)
-  tab.visit("/")
-  tab.set_frame_rate(4)
-  tab
-}
-
 // Its times are in milliseconds from when the first round's first step is heard.
-pub type Player { tab: BrowserTab, now: Int }
+pub type Player { tab: BrowserTab, pub readonly now: Int }
 
 // Takes up a practice that has just been told to count in. That begins after 250 ms.
 pub fn counted_in(tab: BrowserTab, speed: Int = 60, delay: Int = 0) -> Player {

@@ -3,8 +3,8 @@
 import json
 import random
 import test_tabs { BrowserTab, open_tab }
-import ./music/grooves { Groove }
-import ./saving/archive { ArchiveJson }
+import ../music/grooves { Groove }
+import ./archive { ArchiveJson }
 
 with test_tabs
 

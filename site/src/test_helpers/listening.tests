@@ -1,6 +1,6 @@
 // A speaker that makes no sound, and a way to read back what it was asked to play.
-import ./sound/speaker { Speaker }
-import ./sound/synth { Note }
+import ../sound/speaker { Speaker }
+import ../sound/synth { Note }
 
 pub data FakeSpeaker { delay: Duration = 0s }
 

@@ -1,10 +1,14 @@
-// Goes among duets in two tabs at random, and compares what's kept with a plain model. The duets
-// differ only in tempo, and there are just three tempos, so they're often identical.
+// Duets that are identical, for a moment or for good, are still kept apart.
 import random
 import test_tabs { BrowserTab, open_tab }
-import ./reading { earlier_duets }
+import ../test_helpers/controls { press_all }
+import ../test_helpers/reading { earlier_duets, player_part, tenant_part }
 
 with test_tabs
+
+// The first test goes among duets in two tabs at random, and compares what's kept with a plain
+// model. The duets differ only in tempo, and there are just three tempos, so they're often
+// identical.
 
 // Two duets are the same one only if they have the same name.
 data Named { name: Int, tempo: Int }
@@ -31,10 +35,6 @@ fn Model.change(edit self, tab: Int, to: Named) {
 }
 
 fn link_at(tempo: Int) -> Text { "/#B-s-----------------------------.{tempo}.0.5.0" }
-
-fn press_all(tab: BrowserTab, buttons: [Str]) {
-  for button in buttons { tab.press_in(button, "enter") }
-}
 
 test "a saved duet goes only when it's deleted or changed, however alike the others are" {
   set_time_limit(180s)
@@ -75,4 +75,46 @@ test "a saved duet goes only when it's deleted or changed, however alike the oth
       "Earlier duet {i + 1}, at {model.listed[i].tempo} bpm"
     })
   }
+}
+
+const my_pattern = "B-ss--s-B--bS---B-ss--------S-s-"
+const friends_pattern = "B-ss--s-B--bS---B-ssb-------S-s-"
+const friends_bass = "Bass on bar 2, beat 2"
+const friends_link = "/#n83.{friends_pattern}.88.8.5.73.16_20_24_28_16.28_31_13_16_28.0_4_7_11_0"
+
+fn write_my_duet() -> BrowserTab {
+  tab = open_tab("/")
+  tab.press_in("Slap on bar 1, beat 2&", "enter")
+  tab
+}
+
+test "my duet is kept though a friend's is the same as it for a moment" {
+  set_time_limit(120s)
+  tab = write_my_duet()
+  mine = (player_part(tab), tenant_part(tab))
+  tab.visit(friends_link)
+  tab.press_in(friends_bass, "enter")
+  expect (player_part(tab), tenant_part(tab)) == mine and mine.0 == my_pattern
+  (reloads, button) = each((false, friends_bass), (false, "Undo"), (true, friends_bass))
+  if reloads { tab.reload() }
+  tab.press_in(button, "enter")
+
+  tab.reload()
+  expect player_part(tab) == friends_pattern
+  expect earlier_duets(tab) == ["Earlier duet 1, at 88 bpm"]
+  press_all(tab, ["Grooves", "Earlier duet 1, at 88 bpm"])
+  expect (player_part(tab), tenant_part(tab)) == mine
+}
+
+test "an earlier duet stays listed while another's tempo passes through its own" {
+  set_time_limit(120s)
+  tab = write_my_duet()
+  tab.visit("/#{my_pattern}.92.8.5.73.16_20_24_28_16.28_31_13_16_28.28_31_20_23_28.6_13_9_10_6")
+  for _ in 0..5 { tab.press_in("Tempo", "left") }
+  tab.reload()
+  expect tab.value("Tempo") == "87" and earlier_duets(tab) == ["Earlier duet 1, at 88 bpm"]
+
+  press_all(tab, ["Grooves", "Earlier duet 1, at 88 bpm"])
+  tab.press_in(friends_bass, "enter")
+  expect earlier_duets(tab) == ["Earlier duet 1, at 87 bpm"]
 }

@@ -1,6 +1,7 @@
-// Reads the score back from the page, in the pattern's notation, and the list of earlier duets.
+// Reads the score back from the page, in the pattern's notation, and its settings and earlier
+// duets.
 import test_tabs { BrowserTab, css, role }
-import ./music/pattern { place_of }
+import ../music/pattern { place_of }
 
 pub const first_pattern = "B-ss----B--bS---B-ss--------S-s-"
 pub const first_answer = "----B-ss-----S-s------B--bs-----"
@@ -26,6 +27,13 @@ pub fn tenant_part(tab: BrowserTab) -> Text {
     slaps: places(tab, ".knock.slap"),
     accents: places(tab, ".knock.accented"),
   )
+}
+
+// The tempo, the talkativeness and the syncopation, which is their order in a link too.
+pub const sliders: List<Text> = ["Tempo", "Talkativeness", "Syncopation"]
+
+pub fn settings(tab: BrowserTab) -> List<Int> {
+  sliders.map(slider => tab.value(slider).to_int() else panic("a slider has a number"))
 }
 
 pub fn earlier_duets(tab: BrowserTab) -> List<Text> {
