@@ -9,7 +9,7 @@ import contextlib
 import time
 import unittest
 
-from devtools import open_tab
+from support.devtools import open_tab
 
 BEAT = 60 / 88
 
@@ -26,11 +26,6 @@ NOTE_CLICKS = """{
     start.call(this, time);
   };
 }"""
-
-READ_PATTERN = """Array.from({ length: 32 }, (_, step) => {
-  const isOn = (lane) => document.querySelector(`#cell-${lane}-${step}`).ariaPressed === "true";
-  return isOn("bass") ? "b" : isOn("slap") ? "s" : "-";
-}).join("")"""
 
 
 @contextlib.contextmanager
@@ -79,7 +74,7 @@ class SlowDevice(unittest.TestCase):
                             tab.send("Input.dispatchMouseEvent", type=kind, **place)
 
                 time.sleep(1)
-                self.assertEqual(tab.evaluate(READ_PATTERN), pattern)
+                self.assertEqual(tab.pattern(), pattern)
                 self.assert_steady(tab)
                 tab.wait_for(".knock")
 

@@ -7,7 +7,7 @@ import struct
 import unittest
 import zlib
 
-from devtools import open_tab
+from support.devtools import open_tab
 
 
 def decode_png(data):

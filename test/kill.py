@@ -1,14 +1,12 @@
 #!/usr/bin/env python3
 """Kills Chromium two seconds after a change, and checks what the next visit shows."""
 import contextlib
-import json
-import signal
 import unittest
 
-from driver import visits
+from support.steps import visits
 
-# A duet and two earlier ones, as the page saved them when it used only localStorage.
-OLDER_SAVES = {
+# A duet and two earlier ones, in the oldest way of saving.
+TWO_SLOTS = {
     "piece": "B-s-----------------------------.120.4.9.0.0_3_5_8_0",
     "shelf": {"codes": ["B---S---------------------------.60.0.5.0", "B-b-----------------------------.70.0.5.0"]},
 }
@@ -19,11 +17,11 @@ ARRIVE = [("wait", 2000), ("look", None)]
 
 
 @contextlib.contextmanager
-def browser_with_older_saves():
+def browser_with_two_slots():
     """Yields a function that opens the page, takes some steps, kills Chromium and returns the looks."""
-    with visits("visit.js") as visit:
-        visit(dict(stored=OLDER_SAVES, steps=[("wait", 500)]), ending=signal.SIGINT)
-        yield lambda steps: json.loads(visit(dict(stored={}, steps=steps)))
+    with visits("real_clocks.js") as visit:
+        visit([("wait", 500)], quits=True, stored=TWO_SLOTS)
+        yield visit
 
 
 class Kill(unittest.TestCase):
@@ -32,7 +30,7 @@ class Kill(unittest.TestCase):
         for beat in ["2", "2&", "3", "3&"]:
             steps += [("wait", 3000), ("click", f"Bass on bar 2, beat {beat}")]
 
-        with browser_with_older_saves() as visit:
+        with browser_with_two_slots() as visit:
             [before] = visit(steps + [("wait", 1950)])
             [after] = visit(ARRIVE)
 
@@ -47,7 +45,7 @@ class Kill(unittest.TestCase):
             [("click", "Grooves"), ("click", "Earlier duet 1"), ("slide", ("Talkativeness", 3))],
         ]
 
-        with browser_with_older_saves() as visit:
+        with browser_with_two_slots() as visit:
             left = None
             for change in changes:
                 found, changed = visit(ARRIVE + change + [("look", None), ("wait", 1800)])

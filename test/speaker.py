@@ -1,8 +1,10 @@
 #!/usr/bin/env python3
 """Plays the built page in Chromium, and checks which sounds reach its audio output, and when."""
+import array
+import base64
 import unittest
 
-from driver import RATE, record
+from support.steps import RATE, simulate
 
 SAMPLES_PER_MS = RATE // 1000
 SILENCE = 0.005
@@ -23,7 +25,9 @@ def describe(left, right):
 
 def listen(steps, **device):
     """Returns each sound that's heard, with its millisecond on the audio clock."""
-    left, right = record(steps, **device)
+    seconds = 2 + sum(step[1] for step in steps if step[0] in ("wait", "stall")) // 1000
+    [channels] = simulate(steps + [("render",)], audio_seconds=seconds, **device)
+    left, right = (array.array("f", base64.b64decode(url.partition(",")[2])) for url in channels)
     window = 50 * SAMPLES_PER_MS
     sounds, quiet_from = [], -window
     for at, sample in enumerate(left):
@@ -73,7 +77,7 @@ class Speaker(unittest.TestCase):
 
     def test_the_playhead_allows_for_the_latency_that_the_device_reports(self):
         # The second step leaves the page at 390 ms, and reaches the ear at 590.
-        record([
+        simulate([
             ("click", "Play"), ("wait", 570), ("expect_count", "1"), ("wait", 40), ("expect_count", "e"),
         ], latency=200)
 
@@ -97,7 +101,7 @@ class Practice(unittest.TestCase):
         self.assertEqual(from_first(sounds), self.COUNT_IN + [("bass! left", 4800), ("high_knock right", 6900)])
 
     def test_taps_are_judged_by_the_latency_that_the_device_reports(self):
-        record(self.START + [
+        simulate(self.START + [
             ("wait", 5250), ("click", "Thump"), ("wait", 600), ("click", "Slap the edge"),
             ("wait", 4200), ("click", "Thump"), ("wait", 600), ("click", "Slap the edge"),
             ("wait", 4300), ("click", "Stop practice"),

@@ -3,7 +3,7 @@
 import random
 import unittest
 
-from driver import account
+from support.steps import simulate
 
 EMPTY = "--------------------------------.88.8.5.0"
 STEP = 15_000 / 88
@@ -12,6 +12,12 @@ STEP = 15_000 / 88
 LEAD = 90
 
 WAYS = ["key", "key_in_a_control", "finger", "enter"]
+
+
+def account(steps, link, latency=0):
+    """Takes the steps on the page, and returns its notes' times, its pattern and its count of knocks."""
+    [page] = simulate(steps + [("account",)], link, latency=latency)
+    return page
 
 
 def steps_through(end, stalls, strikes=()):

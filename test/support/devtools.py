@@ -1,16 +1,9 @@
 """Drives the built page through Chromium's developer tools, which can emulate what a page test can't."""
 import contextlib
-import functools
-import http.server
 import json
-import os
-import signal
-import subprocess
-import tempfile
-import threading
 import time
 
-from driver import SITE, Handler, chromium_command
+from .chromium import new_profile, run_chromium, serve
 
 
 class Tab:
@@ -57,21 +50,13 @@ class Tab:
         self.wait_for(".score")
 
     def click(self, name):
-        self.evaluate(f"""[...document.querySelectorAll("button")]
-            .find((button) => (button.ariaLabel ?? button.textContent) === {json.dumps(name)}).click()""")
+        self.evaluate(f"page.click({json.dumps(name)})")
+
+    def pattern(self):
+        return self.evaluate("page.pattern()")
 
 
 @contextlib.contextmanager
 def open_tab():
-    server = http.server.ThreadingHTTPServer(("127.0.0.1", 0), functools.partial(Handler, directory=SITE))
-    threading.Thread(target=server.serve_forever, daemon=True).start()
-    with server, tempfile.TemporaryDirectory(ignore_cleanup_errors=True) as profile:
-        # Chromium reads its commands from file 3, and answers on file 4.
-        command = ["sh", "-c", 'exec "$@" 3<&0 4>&1 >/dev/null', "sh", *chromium_command(profile), "--remote-debugging-pipe"]
-        pipes = dict(stdin=subprocess.PIPE, stdout=subprocess.PIPE, stderr=subprocess.DEVNULL, bufsize=0)
-        with subprocess.Popen(command, start_new_session=True, **pipes) as browser:
-            try:
-                yield Tab(browser, f"http://127.0.0.1:{server.server_port}/")
-            finally:
-                os.killpg(browser.pid, signal.SIGKILL)
-                server.shutdown()
+    with serve() as (address, _), new_profile() as profile, run_chromium(profile, "--remote-debugging-pipe") as browser:
+        yield Tab(browser, address)
