@@ -19,9 +19,11 @@ pub fn Pulse.new(position: Int, due: Duration, tempo: Tempo) -> Pulse {
 
 fn Pulse.due_micros(self) -> Int { @span.due_at(@position) }
 
+fn Pulse.next_due_micros(self) -> Int { @span.due_at(@position + 1) }
+
 pub fn Pulse.due(self) -> Duration { @due_micros() * 1us }
 
-pub fn Pulse.next_due(self) -> Duration { @span.due_at(@position + 1) * 1us }
+pub fn Pulse.next_due(self) -> Duration { @next_due_micros() * 1us }
 
 // Whether it's too late to play this step.
 pub fn Pulse.is_past(self, now: Duration) -> Bool { @due_micros() < now.micros() }
@@ -29,7 +31,7 @@ pub fn Pulse.is_past(self, now: Duration) -> Bool { @due_micros() < now.micros()
 // Sets how long this step and the later ones last.
 pub fn Pulse.set_tempo(edit self, tempo: Tempo) {
   claim @position == old @position and @due_micros() == old @due_micros()
-  claim @span.due_at(@position + 1) - @due_micros() == 15_000_000 / tempo
+  claim @next_due_micros() - @due_micros() == 15_000_000 / tempo
 
   step = step_length(tempo).micros()
   if step == @span.step { return }
