@@ -10,7 +10,7 @@ import ./test_helpers/reading { first_pattern, player_part, tenant_part }
 
 with test_tabs, Speaker = FakeSpeaker {}
 
-fn finish_a_round_of_bar_1(tab: BrowserTab) -> Player {
+fn finish_a_round_of_the_first_bar(tab: BrowserTab) -> Player {
   var player = start(tab)
   player.wait_until(4100)
   expect tally(tab).starts_with("Round 1:")
@@ -26,7 +26,7 @@ fn has_started_over(tab: BrowserTab) -> Bool {
 test "only an edit to what I'm to play starts over, and one that leaves nothing ends it" {
   set_time_limit(120s)
   tab = open_practice(1, 4)
-  var player = finish_a_round_of_bar_1(tab)
+  var player = finish_a_round_of_the_first_bar(tab)
   press_all(tab, ["Ask again", "Bass on bar 2, beat 2", "Accent on bar 1, beat 1&"])
 
   tab.type("Tempo", "150")
@@ -54,7 +54,7 @@ test "a new part, stretch, speed or stroke clears the results, and counts in if 
   set_time_limit(180s)
   tab = open_practice(1, 4)
   tab.press_in("Slap on bar 1, beat 1", "enter")
-  var player = finish_a_round_of_bar_1(tab)
+  var player = finish_a_round_of_the_first_bar(tab)
   is_stopped = each(false, true)
   if is_stopped { player.stop_at(4200) }
   match each(Change.all) {
@@ -76,7 +76,7 @@ test "a new part, stretch, speed or stroke clears the results, and counts in if 
 
 test "in the tenant's part, a new answer starts over, and a pin doesn't" {
   tab = open_practice(1, 4, part: "Tenant's part")
-  _ = finish_a_round_of_bar_1(tab)
+  _ = finish_a_round_of_the_first_bar(tab)
   press_all(tab, ["Pin A quoted, on bar 1, beat 2", "Tenant's part"])
 
   expect tally(tab) == "Round 1: 5 missed"

@@ -5,12 +5,13 @@ import ./messages
 import ./music/duet { Conflict, Duet }
 import ./music/figures { find_open_spaces }
 import ./music/grooves { Groove }
+import ./music/hitches { Hitch }
 import ./music/hits { knocks_of }
 import ./music/labels { Labels }
 import ./music/mood { Mood, Syncopation, Talkativeness }
 import ./music/pattern { Pattern, Sound, Step, Stroke, stroke_of }
 import ./music/piece { Piece }
-import ./music/repeating { Hitch }
+import ./music/repeating
 import ./music/reply { Reply, count_knocks }
 import ./music/tempo { Tempo }
 import ./saving/archive { SavedCode }
@@ -174,13 +175,13 @@ fn adapt(pattern: Pattern, mood: Mood, dial: Dial? = none) {
 
 fn repeat_from(duet: Duet) {
   change_to(repeating.repeated(duet))
-  for hitch in repeating.hitches(duet, @current) { messages.show(explain_hitch(hitch)) }
+  for hitch in hitches.between(duet, @current) { messages.show(explain_hitch(hitch)) }
 }
 
 table explain_hitch(hitch: Hitch) -> Str {
-  :figure_lost    => "The tenant dropped what it had borrowed from your old bar 2."
-  :pin_stays      => "Pinned replies stay put, so the tenant's two bars differ."
-  :too_few_knocks => "The talkativeness allows too few knocks to say every reply twice."
+  :reply_dropped      => "The tenant dropped what it had borrowed from your old bar 2."
+  :pin_stays          => "Pinned replies stay put, so the tenant's two bars differ."
+  :no_room_for_a_copy => "The talkativeness allows too few knocks to say every reply twice."
 }
 
 // Any other change withdraws the offer, so the duet is still the same when it's accepted.

@@ -3,8 +3,8 @@
 import ./composer
 import ./mood { Mood, whim_count }
 import ./pattern { Pattern, Sound, Step, step_count }
-import ./phrase { Phrase }
 import ./reply { Reply, count_knocks }
+import ./searching { find_again, has_figure }
 
 const whims_to_try = 16
 
@@ -86,13 +86,6 @@ pub fn Duet.admit(edit self, reply: Reply) -> Bool {
 pub spec fn Duet.keeps(self, pin: Reply) -> Bool {
   any reply in @replies {
     reply.is_pinned and reply.answer == pin.answer and reply.source.sounds == pin.source.sounds
-  }
-}
-
-// Whether the pattern has these sounds and rests in a row, anywhere in the two bars.
-pub spec fn has_figure(pattern: Pattern, sounds: [Sound]) -> Bool {
-  any start in 0..=step_count - sounds.size {
-    every i, sound in sounds { pattern.strokes[start + i].sound == sound }
   }
 }
 
@@ -257,22 +250,4 @@ fn Duet.fill_gaps(edit self) {
     // Only the player pins a reply, whatever the composer proposes.
     _ = @admit(Reply { ..reply, is_pinned: false })
   }
-}
-
-// Looks for a figure where it was, and then anywhere else in the pattern.
-pub fn find_again(figure: Phrase, pattern: Pattern) -> Phrase? {
-  claim if result is some(found) {
-    found.sounds == figure.sounds and found.is_played_in(pattern)
-  }
-
-  claim if figure.is_played_in(pattern) { result == figure }
-  claim (result is not none) == has_figure(pattern, figure.sounds)
-
-  if figure.is_played_in(pattern) { return figure }
-  for start in 0..step_count {
-    moved = Phrase.at(start, figure.sounds) else continue
-    if moved.is_played_in(pattern) { return moved }
-  }
-
-  none
 }

@@ -1,5 +1,6 @@
 import ./duet { Conflict }
 import ./helpers { pattern_of, written }
+import ./hitches
 import ./mood { Mood }
 import ./piece { Piece }
 
@@ -91,15 +92,15 @@ test "each hitch is named just when its rule got in the way" {
     ("p0_4_4_8_0.28_31_15_18_28", 6, ""),
     ("0_4_4_8_0.p16_20_20_24_16", 6, ""),
     ("p8_13_22_27_8", 6, ""),
-    ("28_31_13_16_28", 6, "figure_lost"),
+    ("28_31_13_16_28", 6, "reply_dropped"),
     ("0_4_4_8_0.p8_13_22_27_8", 6, "pin_stays"),
     ("0_4_4_8_0.p0_4_15_18_0", 8, "pin_stays"),
-    ("0_4_4_8_0", 5, "too_few_knocks"),
-    ("0_4_4_8_0.28_31_13_16_28.p0_4_29_32_0", 7, "figure_lost pin_stays too_few_knocks"),
+    ("0_4_4_8_0", 5, "no_room_for_a_copy"),
+    ("0_4_4_8_0.28_31_13_16_28.p0_4_29_32_0", 7, "reply_dropped pin_stays no_room_for_a_copy"),
   )
 
   duet = duet_of(opening, replies, talkativeness: talkativeness)
-  expect hitches(duet, repeated(duet)).map(hitch => "{hitch.name}").join(" ") == expected
+  expect hitches.between(duet, repeated(duet)).map(hitch => "{hitch.name}").join(" ") == expected
 }
 
 // The first step and the sounds of each reply that's left, worked out from the notation.
@@ -149,7 +150,7 @@ test "it matches a plain model, can be saved, and is done in one press" (
     expect not can_repeat(next)
     are_alike =
       part.filter(it => it.0 < 16).map(it => (it.0 + 16, it.1)) == part.filter(it => it.0 >= 16)
-    expect are_alike == hitches(duet, next).all(hitch => hitch == :figure_lost)
+    expect are_alike == hitches.between(duet, next).all(hitch => hitch == :reply_dropped)
   } else {
     expect next == duet.adapted_to(twice, mood)
   }
