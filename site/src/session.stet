@@ -19,6 +19,9 @@ import ./saving/keeping { SavedPiece }
 
 type Dial = talkativeness | syncopation | tempo
 
+// A change to the pattern, which a pin may refuse.
+type Edit = set_pattern(Pattern) | repeat_first_bar
+
 // With this whim, the first thing that a visitor hears is a clear call and response.
 fn first_piece() -> Piece {
   Piece { duet: Duet(Groove.anyone_home.pattern(), Mood { whim: 73 }), tempo: 88 }
@@ -103,22 +106,20 @@ pub fn toggle_accent(step: Step) {
   write(step, stroke_of(stroke.sound, not stroke.is_accented))
 }
 
-pub fn set_pattern(pattern: Pattern) { adapt(pattern, @current.mood) }
-
-pub fn repeat_first_bar() {
-  repeat_from(copy @current) catch conflict {
-    offer_to_unpin(@current.pattern.with_first_bar_twice(), conflict, is_repeat: true)
-  }
+pub fn set_pattern(pattern: Pattern) {
+  if pattern != @current.pattern { attempt(:set_pattern(pattern)) }
 }
+
+pub fn repeat_first_bar() { attempt(:repeat_first_bar) }
 
 // The dial stops at the knocks that are pinned.
 pub fn set_talkativeness(wanted: Talkativeness) {
   talkativeness = max(wanted, @pinned_knock_count)
-  adapt(@current.pattern, Mood { ..@current.mood, talkativeness }, dial: :talkativeness)
+  turn(:talkativeness, Mood { ..@current.mood, talkativeness })
 }
 
 pub fn set_syncopation(syncopation: Syncopation) {
-  adapt(@current.pattern, Mood { ..@current.mood, syncopation }, dial: :syncopation)
+  turn(:syncopation, Mood { ..@current.mood, syncopation })
 }
 
 pub fn ask_again() {
@@ -163,19 +164,33 @@ pub action copy_link() {
 
 fn write(step: Step, stroke: Stroke) { set_pattern(@current.pattern.with_stroke(step, stroke)) }
 
-fn adapt(pattern: Pattern, mood: Mood, dial: Dial? = none) {
-  if pattern == @current.pattern and mood == @current.mood { return }
-  next = @current.adapted_to(pattern, mood) catch conflict {
-    offer_to_unpin(pattern, conflict)
-    return
-  }
-
+fn turn(dial: Dial, mood: Mood) {
+  if mood == @current.mood { return }
+  next = @current.adapted_to(@current.pattern, mood) catch _ { panic("a dial stops at the pins") }
   change_to(next, dial: dial)
 }
 
-fn repeat_from(duet: Duet) {
-  change_to(repeating.repeated(duet))
-  for hitch in hitches.between(duet, @current) { messages.show(explain_hitch(hitch)) }
+fn attempt(wanted: Edit) {
+  make(wanted, copy @current) catch conflict { offer_to_unpin(wanted, conflict) }
+}
+
+// `duet` is the current one, perhaps with some pins let go. This fails with a Conflict, and changes
+// nothing, if a pin is in the way.
+fn make(wanted: Edit, duet: Duet) {
+  match wanted {
+    :set_pattern(pattern) => change_to(duet.adapted_to(pattern, duet.mood))
+    :repeat_first_bar => {
+      change_to(repeating.repeated(duet))
+      for hitch in hitches.between(duet, @current) { messages.show(explain_hitch(hitch)) }
+    }
+  }
+}
+
+fn Edit.applied_to(self, before: Pattern) -> Pattern {
+  match self {
+    :set_pattern(pattern) => pattern
+    :repeat_first_bar => before.with_first_bar_twice()
+  }
 }
 
 table explain_hitch(hitch: Hitch) -> Str {
@@ -185,15 +200,15 @@ table explain_hitch(hitch: Hitch) -> Str {
 }
 
 // Any other change withdraws the offer, so the duet is still the same when it's accepted.
-action offer_to_unpin(pattern: Pattern, conflict: Conflict, is_repeat: Bool = false) {
+action offer_to_unpin(refused: Edit, conflict: Conflict) {
   restart if running
 
-  @in_the_way = @current.pins_against(pattern)
+  @in_the_way = @current.pins_against(refused.applied_to(@current.pattern))
   pins = if @in_the_way.size == 1 { "it" } else { "{@in_the_way.size} replies" }
   if await toasts.show_with_button(explain(conflict), "Unpin {pins} and go ahead", kind: :warning) {
     var freed = copy @current
     for pin in @in_the_way { freed.set_pinned(pin.answer.start, false) }
-    if is_repeat { repeat_from(freed) } else { change_to(freed.adapted_to(pattern, freed.mood)) }
+    make(refused, freed)
   }
 
   @in_the_way = []
