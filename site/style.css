@@ -1,4 +1,5 @@
 @import "stet/look";
+@import "./practice_layout.css";
 
 @palette { color: #f0b254; gray: warm }
 
@@ -39,17 +40,6 @@ h2, h3 { font-family: var(--font-heading); }
   width: min(40rem, 100vw - 1rem);
   max-width: none;
   margin-inline: auto;
-}
-
-/* During a practice on a small screen or a touch screen, the pads and the tally are docked at the foot. */
-@media (width < 820px), (height < 500px), (any-pointer: coarse) {
-  main.practicing {
-    --pads-height: min(7rem, 18dvh);
-    --dock-height: calc(var(--pads-height) + 5.5rem);
-    padding-bottom: calc(var(--dock-height) + 2rem);
-  }
-
-  .practicing .toasts { --toasts-inset: 0.5rem 0 auto 0; }
 }
 
 /* Each figure has a color, which its answers share. */

@@ -11,8 +11,13 @@ import ./views/toolbar { Toolbar }
 
 with Speaker = WebAudio {}
 
+// practice_layout.css rearranges the page by the classes on `main`.
 view Page() {
-  <main class="dark" class.practicing={practice.is_running} on.keydown={keys.press(event)}>
+  <main
+    class="dark part-{practice.part.name}"
+    class.practicing={practice.is_running}
+    on.keydown={keys.press(event)}
+  >
     <Stage/>
     <Toolbar/>
     if practice.is_open { <PracticePanel/> }

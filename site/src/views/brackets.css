@@ -89,10 +89,6 @@
 
 .signpost b { color: var(--figure); font-style: normal; }
 
-@media (width < 820px), (height < 500px) {
-  :global(.practicing) .brackets { display: none; }
-}
-
 @media (width < 820px) {
   .ribbons { grid-area: 2 / 1; height: 2.2rem; }
 

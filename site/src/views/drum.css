@@ -39,33 +39,6 @@ kbd { border: 1px solid; background: none; color: inherit; font-size: 0.7em; fon
   kbd { display: none; }
 }
 
-@media (width < 820px), (height < 500px), (any-pointer: coarse) {
-  :global(main.practicing) .drum {
-    position: fixed;
-    inset: auto 0 0;
-    z-index: 2;
-    display: flex;
-    flex-direction: row-reverse;
-    gap: 0.5rem;
-    width: 100%;
-    height: var(--pads-height);
-    padding: 0 0.5rem 0.5rem;
-    background: var(--card);
-  }
-
-  :global(.practicing) .drum > svg { display: none; }
-
-  :global(.practicing) .drum .pad {
-    position: static;
-    flex: 1;
-    height: auto;
-    background: linear-gradient(135deg, #f3d29c, #d49c58);
-    font-size: 1.15rem;
-  }
-
-  :global(.practicing) .drum .pad:active { background: #fff0d0; }
-}
-
 .ring {
   fill: none;
   stroke: #fff6e0;

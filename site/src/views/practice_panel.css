@@ -30,21 +30,6 @@ p { margin: 0; }
 .review p { flex: 1 1 20rem; color: var(--ink); font: italic 1.05rem/1.25 var(--font-heading); }
 .signed { color: var(--accent-ink); white-space: nowrap; }
 
-@media (width < 820px), (height < 500px) {
-  .news { font-size: 0.82rem; line-height: 1.3; }
-}
-
-@media (width < 820px), (height < 500px), (any-pointer: coarse) {
-  :global(.practicing) .progress {
-    position: fixed;
-    inset: auto 0 var(--pads-height);
-    z-index: 2;
-    min-height: calc(var(--dock-height) - var(--pads-height));
-    padding: 0.3rem 0.5rem;
-    border-top: 2px solid #6e411d;
-    background: var(--card);
-  }
-}
 
 @media (width < 640px) {
   .choices { column-gap: 0.8rem; }

@@ -8,7 +8,7 @@ import ../music/tempo { fastest, slowest }
 import ../practice
 import ../transport
 import ./slider { Gripped, Slider, grip }
-import ./verdicts { Tally }
+import ./verdicts { Tally, mark_lane_id }
 
 pub view PracticePanel() {
   // Starting shows the whole part with its marks, and stopping shows the note. But Play and "Hear
@@ -19,7 +19,7 @@ pub view PracticePanel() {
     await next_draw()
     if transport.mode is :stopped | :practicing { Window.scroll_into_view("practice") }
     while practice.is_running {
-      Window.scroll_into_view("marks-second")
+      Window.scroll_into_view(mark_lane_id(:second))  // No row of the part is lower than this.
       await turn_of_the_screen()
       Window.scroll_into_view("practice")
     }

@@ -78,18 +78,10 @@
   }
 }
 
+/* One bar goes above the other. practice_layout.css goes by this width too. */
 @media (width < 820px) {
   .score { --gutter: 2.5rem; grid-template-columns: minmax(0, 1fr); }
   .bar :global(.lane-title) { padding-left: 0.25rem; font-size: 0.65rem; }
-}
-
-/* A short screen hasn't the height to practice with both parts of one bar above the other. */
-@media (width < 820px) and (height < 640px) and (orientation: landscape) {
-  :global(.practicing) .score { grid-template-columns: repeat(2, minmax(0, 1fr)); }
-}
-
-@media (width < 820px) and (height < 640px) and (orientation: portrait) {
-  :global(.practicing) .bar > :global(:is(.player-part, .tenant-part):not(:has(+ .marks))) { display: none; }
 }
 
 @media (forced-colors: active) {

@@ -39,8 +39,3 @@ figcaption { color: var(--accent-ink); text-align: right; }
   .stage > :global(.drum) { justify-self: center; width: min(21rem, 100%); }
   .slip { height: 5.4rem; font-size: 0.95rem; }
 }
-
-/* On a tablet the dials take the drum's place while its pads are docked. */
-@media (width >= 640px) and (any-pointer: coarse) {
-  :global(.practicing) .stage > :global(.dials) { grid-column: span 2; }
-}

@@ -1,4 +1,4 @@
-.marks { background: #241813; scroll-margin-bottom: var(--dock-height, 0px); }
+.marks { background: #241813; }
 .marked { display: grid; grid-template: 1.25rem 0.75rem / 100%; place-items: center; }
 .mark { display: flex; }
 .mark.extra { grid-row: 2; font-size: 0.85rem; font-weight: 700; line-height: 0.75rem; }

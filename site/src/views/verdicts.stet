@@ -6,8 +6,10 @@ import ../music/round { Verdict }
 import ../practice
 import ./bars { Bar }
 
+pub fn mark_lane_id(bar: Bar) -> HtmlName { "marks-{bar.name}" }
+
 pub view MarkLane(bar: Bar) {
-  <div id="marks-{bar.name}" class="marks">
+  <div id={mark_lane_id(bar)} class="marks">
     <div class="lane">
       <span class="lane-title" aria-hidden="true">"Played"</span>
       for step in bar.start..bar.end() {

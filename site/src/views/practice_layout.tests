@@ -1,3 +1,4 @@
+// What's in view during a practice, by practice_layout.css and the panel's scrolling.
 import test_tabs { BoundingBox, BrowserTab, css, open_tab, wait }
 import ../sound/speaker { Speaker }
 import ../test_helpers/controls { open_by_touch }
